@@ -1,0 +1,109 @@
+// Works out what follows from the volunteer's answers, and which check to ask for next.
+//
+// A verdict needs its outcome to hold and those above it to fail. Each of those goals needs the
+// same of rules, a rule of its conditions, and so on back to the checks. Goals share facts, so each
+// fact's two goals are worked out once, into a table.
+import ./rulebook { Condition, Fact, Rule, Rulebook }
+
+pub type Answer = reading(Int) | cant_tell
+
+// The answers by check, from the oldest to the latest.
+pub type Answers = Map<Size, Answer>
+
+// Where a goal stands. `ask` has the quickest check that it needs, and `blocked` means that no
+// further check can reach it. A goal and its opposite can both be blocked, by a "can't tell".
+pub type Way = reached | ask(Size) | blocked
+
+// The way to a goal that needs both of two others. A rulebook's earlier checks are its quicker
+// ones.
+table both(a: Way, b: Way) -> Way {
+  :blocked | _        => :blocked
+  _        | :blocked => :blocked
+  :reached | _        => b
+  _        | :reached => a
+  :ask(x)  | :ask(y)  => :ask(min(x, y))
+}
+
+// The way to a goal that needs just one of two others.
+table either(a: Way, b: Way) -> Way {
+  :reached | _        => :reached
+  _        | :reached => :reached
+  :blocked | _        => b
+  _        | :blocked => a
+  :ask(x)  | :ask(y)  => :ask(min(x, y))
+}
+
+fn all_of(ways: [Way]) -> Way {
+  var whole = Way.reached
+  for way in ways { whole = both(whole, way) }
+  whole
+}
+
+fn any_of(ways: [Way]) -> Way {
+  var whole = Way.blocked
+  for way in ways { whole = either(whole, way) }
+  whole
+}
+
+// The ways to show that one fact holds, and that it fails.
+pub data Ways { to_hold: Way, to_fail: Way }
+
+pub fn Ways.to(self, holds: Bool) -> Way {
+  if holds { @to_hold } else { @to_fail }
+}
+
+// The way to show that a condition is met, or if `holds` is false, that it isn't.
+pub fn condition_way(condition: Condition, holds: Bool, answers: Answers, known: [Ways]) -> Way {
+  wanted = holds == condition.expected
+  match condition.subject {
+    :fact(fact) => known[fact].to(wanted)
+    :check(check, test) => match answers.get(check) {
+      none => :ask(check)
+      some(:cant_tell) => :blocked
+      some(:reading(reading)) => if test.passes(reading) == wanted { :reached } else { :blocked }
+    }
+  }
+}
+
+pub fn rule_way(rule: Rule, holds: Bool, answers: Answers, known: [Ways]) -> Way {
+  ways = rule.conditions.map(condition => condition_way(condition, holds, answers, known))
+  if holds { all_of(ways) } else { any_of(ways) }
+}
+
+fn fact_way(fact: Fact, holds: Bool, answers: Answers, known: [Ways]) -> Way {
+  ways = fact.rules.map(rule => rule_way(rule, holds, answers, known))
+  if holds { any_of(ways) } else { all_of(ways) }
+}
+
+// Returns the ways of each fact. Nothing is carried over from one answer to the next, so no
+// conclusion can outlive an answer that it rested on.
+pub fn work_out(book: Rulebook, answers: Answers) -> List<Ways> {
+  var known = List<Ways>()
+  for fact in book.facts {
+    known.push(Ways {
+      to_hold: fact_way(fact, true, answers, known),
+      to_fail: fact_way(fact, false, answers, known),
+    })
+  }
+
+  known
+}
+
+// Returns the way to make each outcome the verdict.
+pub fn verdict_ways(book: Rulebook, known: [Ways]) -> List<Way> {
+  var ways = List<Way>(), to_rule_out_above = Way.reached
+  for outcome in book.outcomes {
+    ways.push(both(to_rule_out_above, known[outcome.fact].to_hold))
+    to_rule_out_above = both(to_rule_out_above, known[outcome.fact].to_fail)
+  }
+
+  ways
+}
+
+pub type Step = ask(check: Size) | verdict(outcome: Size) | no_verdict
+
+pub fn next_step(book: Rulebook, answers: Answers) -> Step {
+  ways = verdict_ways(book, work_out(book, answers))
+  if ways.find(:reached) is some(outcome) { return :verdict(outcome) }
+  if any_of(ways) is :ask(check) { :ask(check) } else { :no_verdict }
+}

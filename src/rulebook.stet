@@ -1,0 +1,53 @@
+// The repairers' rules, with every name resolved to a position in a list.
+
+// What a check can find. Every finding is kept as a number, called a reading: 0 for no and 1 for
+// yes, a choice's position, or the number itself.
+pub type Scale = yes_no | choices(List<Text>) | numbers(low: Int, high: Int)
+
+pub data Check { name: Text, cost: Duration, question: Text, scale: Scale }
+
+pub type Comparison = equal | below | at_most | above | at_least
+pub data Test { comparison: Comparison, value: Int }
+
+pub fn Test.passes(self, reading: Int) -> Bool {
+  match @comparison {
+    :equal => reading == @value
+    :below => reading < @value
+    :at_most => reading <= @value
+    :above => reading > @value
+    :at_least => reading >= @value
+  }
+}
+
+pub type Subject = check(Size, Test) | fact(Size)
+
+// A condition is met when its subject's truth equals `expected`, which a `not` makes false.
+pub data Condition { subject: Subject, expected: Bool, text: Text }
+
+// A rule holds when all of its conditions are met.
+pub data Rule { line: Int, conditions: List<Condition>, note: Text? = none }
+
+// A fact holds when any of its rules does.
+pub data Fact { name: Text, rules: List<Rule> }
+
+pub data Outcome { fact: Size, advice: Text }
+
+// The checks go from quickest to slowest, a fact comes after the facts that its rules use, and the
+// outcomes are in order of precedence.
+pub data Rulebook { checks: List<Check>, facts: List<Fact>, outcomes: List<Outcome> }
+  where is_quickest_first(checks)
+    and is_well_founded(facts, checks.size)
+    and outcomes.all(outcome => outcome.fact < facts.size)
+
+fn is_quickest_first(checks: [Check]) -> Bool {
+  every i in 1..checks.size { checks[i - 1].cost <= checks[i].cost }
+}
+
+fn is_well_founded(facts: [Fact], check_count: Size) -> Bool {
+  every i in 0..facts.size {
+    facts[i].rules.all(rule => rule.conditions.all(condition => match condition.subject {
+      :check(check, _) => check < check_count
+      :fact(fact) => fact < i
+    }))
+  }
+}
