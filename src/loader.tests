@@ -1,0 +1,91 @@
+const declarations: Str = """
+  outcome strip "Strip it."
+  outcome reuse "Reuse it."
+  check memory 1m "How much memory?" from 1 to 64
+  check screen 10s "How's the screen?" one of good, cracked
+  check boots 10s "Does it boot?"
+
+  """
+
+// The rules begin on line 6.
+fn mistake_in(rules: Str) -> Text {
+  _ = load("{declarations}{rules}") catch e { return "{e.line}:{e.column} {e.message}" }
+  "none"
+}
+
+fn mistake_in_condition(condition: Str) -> Text {
+  mistake_in("strip if {condition}\notherwise reuse")
+}
+
+test "checks go quickest first, and facts after those that they use" {
+  book = load("\u{feff}{declarations}reuse if not weak\nstrip if weak\nweak if memory < 4")
+  expect book.checks.map(check => check.name) == ["screen", "boots", "memory"]
+  expect book.outcomes.map(outcome => book.facts[outcome.fact].name) == ["strip", "reuse"]
+
+  condition = Condition {
+    subject: :check(2, Test { comparison: :below, value: 4 }),
+    expected: true,
+    text: "memory < 4",
+  }
+
+  expect book.facts[0] == Fact { name: "weak", rules: [Rule { line: 8, conditions: [condition] }] }
+}
+
+test "a misspelled name is refused on either side of a rule" {
+  expect mistake_in_condition("boot") == "6:10 boot isn't a check, and no rule concludes it"
+  expect mistake_in("strip if boots\nstirp if not boots\notherwise reuse")
+    == "7:1 stirp isn't an outcome, and no rule uses it"
+}
+
+test "a name has one meaning" {
+  expect mistake_in(`check strip 1s "Q"`) == "6:7 strip is declared twice"
+  expect mistake_in(`outcome boots "A"`) == "6:9 boots is declared twice"
+  expect mistake_in("boots if memory > 1") == "6:1 boots is a check, so a rule can't conclude it"
+  expect mistake_in("reuse if not strip")
+    == "6:14 strip is an outcome, so a rule can't depend on it"
+}
+
+test "each outcome has to be concluded, and only the last by otherwise" {
+  expect load("") fails scan.ParseError { message: "there's no `outcome` line", .. }
+  expect mistake_in("strip if boots") == "2:9 no rule concludes reuse"
+  expect mistake_in("reuse if boots\notherwise strip")
+    == "7:11 `otherwise` can only name the last outcome, which is reuse"
+  expect mistake_in("strip if boots\nreuse if boots\notherwise reuse")
+    == "8:11 with this `otherwise`, other rules for reuse would never matter"
+}
+
+test "rules can't go in a circle" {
+  expect mistake_in_condition("a\na if a") == "7:1 these rules go in a circle: a needs a"
+  expect mistake_in_condition("a\na if b\nb if not c\nc if a")
+    == "7:1 these rules go in a circle: a needs b needs c needs a"
+}
+
+test "a condition has to fit its check" {
+  expect mistake_in_condition("boots is yes")
+    == "6:10 boots is yes or no: write `boots` or `not boots`"
+  expect mistake_in_condition(each("screen", "screen > good"))
+    == "6:10 screen has choices: write `screen is good`"
+  expect mistake_in_condition("screen is dim")
+    == "6:20 screen is one of good, cracked, and never dim"
+  expect mistake_in_condition("memory") == "6:10 memory is a number: compare it, as in `memory > 1`"
+  expect mistake_in_condition("memory < 1.5") == "6:19 expected a whole number"
+  expect mistake_in_condition("a is good\na if boots")
+    == "6:10 a isn't a check: write `a` or `not a`"
+}
+
+test "a comparison that no answer could change is refused" {
+  expect mistake_in_condition("memory {each("< 1", "<= 64", "> 64", ">= 1", "is 0", "= 65")}")
+    .ends_with("memory is from 1 to 64, so no answer could change this")
+  expect mistake_in_condition("memory {each("<= 1", "< 64", ">= 64", "> 1", "is 1", "= 64")}")
+    == "none"
+}
+
+const example: [u8] = embed "../examples/laptops.rules"
+
+test "a damaged file is loaded, or refused with a place in it" (position: u16, new_byte: u8?) {
+  var bytes = copy example
+  at = Int(position) % bytes.size
+  if new_byte is some(byte) { bytes[at] = byte } else { bytes.truncate(at) }
+  text = bytes.utf8_lossy()
+  _ = load(text) catch e { expect e.offset <= text.size }
+}
