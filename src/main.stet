@@ -1,15 +1,20 @@
 import cli
 import io
+import printf
 import scan
 import system
+import ./interview { Interview }
 import ./loader
 import ./rulebook { Rulebook }
 
+const exit_no_verdict: u8 = 1
 const exit_error: u8 = 2
+const exit_stopped: u8 = 3
 
 // Decides what to do with a donated laptop, by asking only for the checks that matter.
 data Options {
   rules: cli.File,  // the repairers' rules
+  check: Bool,      // only look for mistakes in the rules
 }
 
 Options is cli.Cli { rules as "RULES" }
@@ -20,8 +25,43 @@ fn summary(book: Rulebook) -> Text {
   "No mistakes found in {outcomes}, {rules} and {book.checks.size.with_noun("check", "checks")}."
 }
 
+// Returns none at the end of the input.
+fn read_reply(edit input: io.Reader, prompt: Str) -> Text? {
+  io.write_stdout(prompt)
+  bytes = input.read_line() else {
+    io.write_stdout("\n")
+    return none
+  }
+
+  // A terminal shows what's typed. Piped answers are echoed, so that the output reads the same.
+  line = bytes.utf8_lossy()
+  if not Terminal.is_terminal(:input) or not Terminal.is_terminal(:output) {
+    io.write_stdout("{printf.replace_control_chars(line)}\n")
+  }
+
+  line
+}
+
+fn triage(take book: Rulebook) -> u8 {
+  var interview = Interview(book), input = io.stdin()
+  io.write_stdout(interview.opening())
+  while read_reply(edit input, interview.prompt()) is some(line) {
+    io.write_stdout(interview.reply(line) else break)
+  }
+
+  match interview.step() {
+    :verdict(_) => 0
+    :no_verdict => exit_no_verdict
+    :ask(_) => {
+      io.write_stdout("Stopped before a verdict.\n")
+      exit_stopped
+    }
+  }
+}
+
 fn run(options: Options) -> u8 {
   book = loader.load(io.read_text(options.rules.path()))
+  if not options.check { return triage(book) }
   io.write_stdout("{summary(book)}\n")
   0
 }

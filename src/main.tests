@@ -1,5 +1,5 @@
 // These tests run the real main on a simulated machine.
-import server/scenarios { CommandResult, run_command, write_file }
+import server/scenarios { CommandResult, becomes_true, run_command, start_command, write_file }
 
 const example: [u8] = embed "../examples/laptops.rules"
 
@@ -12,7 +12,7 @@ fn with_example(scene: fn()) {
 
 test "the example rules have no mistakes" with scenarios {
   with_example(() => {
-    expect run_command("rules")
+    expect run_command("rules --check")
       == CommandResult { stdout: "No mistakes found in 3 outcomes, 21 rules and 12 checks.\n" }
   })
 }
@@ -28,5 +28,33 @@ test "rules that can't be read or have a mistake exit with 2" with scenarios {
     expect run_command("gone")
       == CommandResult { exit_code: 2, stderr: "triage: \"gone\": no such file or folder\n" }
     expect run_command("").exit_code == 2
+  })
+}
+
+test "the exit code says how the interview ended" with scenarios {
+  with_example(() => {
+    expect run_command("rules", input: "yes\n").exit_code == 0
+    expect run_command("rules", input: "?\nsound\nno\n2021\nyes\ngood\nno\n").exit_code == 1
+
+    stopped = run_command("rules", input: each("no\n", "no\nquit\n"))
+    expect stopped.exit_code == 3 and stopped.stdout.ends_with("\nStopped before a verdict.\n")
+  })
+}
+
+test "piped answers are echoed, without what a terminal would act on" with scenarios {
+  with_example(() => {
+    output = run_command("rules", input: concat(["\u{1b}[2J", [0xff], "\r\nyes\r\n"])).stdout
+    expect output.contains("]> \u{fffd}[2J\u{fffd}\nThe answer") and output.contains("]> yes\n")
+  })
+}
+
+test "on a terminal, each question shows before its answer is typed" with scenarios {
+  with_example(() => {
+    process = start_command("rules", has_terminal: true)
+    expect becomes_true(1s, () => process.terminal_output().ends_with("swollen [yes/no/?]> "))
+    process.type_text("yes\n")
+    expect becomes_true(1s, () => process.terminal_output().contains("Verdict: strip"))
+    process.type_text("done\n")
+    expect process.wait_for_exit(1s) == 0
   })
 }

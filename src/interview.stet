@@ -1,0 +1,52 @@
+// The conversation about one laptop: it takes the volunteer's lines, and returns what to print.
+import time
+import ./commands { Command }
+import ./readings
+import ./reasoning { Answers, Step }
+import ./rulebook { Check, Rulebook }
+
+// The answers are all that's remembered. Everything else is worked out from them when it's needed.
+pub type Interview { pub readonly book: Rulebook, pub readonly answers: Answers = Map() }
+
+pub fn Interview.new(take book: Rulebook) -> Interview { Interview { book } }
+
+pub fn Interview.step(self) -> Step { reasoning.next_step(@book, @answers) }
+
+pub fn Interview.opening(self) -> Text {
+  "Type ? if you can't tell, or help for more.\n\n{@describe_step()}"
+}
+
+pub fn Interview.prompt(self) -> Text {
+  :ask(at) = @step() else return "[done]> "
+  check = @book.checks[at]
+  "{check.name} [{readings.hint(check.scale)}]> "
+}
+
+// Returns none when the volunteer leaves.
+pub fn Interview.reply(edit self, line: Str) -> Text? {
+  command = commands.parse(line, @book, @step()) catch refusal { return "{refusal.advice}\n" }
+  match command {
+    :answer(check, answer) => {
+      @answers[check] = answer
+      "\n{@describe_step()}"
+    }
+    :help => commands.help
+    :quit => none
+  }
+}
+
+fn Interview.describe_step(self) -> Text {
+  match @step() {
+    :ask(check) => question(@book.checks[check])
+    :verdict(at) => {
+      outcome = @book.outcomes[at]
+      "Verdict: {@book.facts[outcome.fact].name}\n{outcome.advice}\n\n"
+    }
+    :no_verdict => "No verdict: ask a repairer.\n\n"
+  }
+}
+
+fn question(check: Check) -> Text {
+  cost = time.format_duration(check.cost).replace("m0s", "m").replace("h0m", "h")
+  "{check.question} (about {cost})\n"
+}

@@ -1,0 +1,54 @@
+// Answers as the volunteer types and reads them.
+import ./reasoning { Answer }
+import ./rulebook { Scale }
+
+const ways_to_say_cant_tell: List<Text> = [
+  "?", "can't tell", "cant tell", "don't know", "dont know", "not sure", "unknown", "unsure",
+]
+
+// `text` is in lower case. Only the whole of it counts, so "no idea" isn't taken for a no.
+pub fn parse(scale: Scale, text: Str) -> Answer? {
+  if ways_to_say_cant_tell.has(text) { return :cant_tell }
+  match scale {
+    :yes_no => match text {
+      "yes" | "y" => :reading(1)
+      "no" | "n" => :reading(0)
+      else => none
+    }
+    :choices(choices) => :reading(try choices.find(text))
+    :numbers(low, high) => if text.to_int() is some(n) and low <= n <= high {
+      :reading(n)
+    } else {
+      none
+    }
+  }
+}
+
+pub fn show(scale: Scale, answer: Answer) -> Text {
+  :reading(reading) = answer else return "can't tell"
+  match scale {
+    :yes_no => if reading == 1 { "yes" } else { "no" }
+    :choices(choices) => choices[reading]
+    :numbers(_, _) => "{reading}"
+  }
+}
+
+// What may be typed, for a prompt.
+pub fn hint(scale: Scale) -> Text {
+  match scale {
+    :yes_no => "yes/no/?"
+    :choices(choices) => "{choices.join("/")}/?"
+    :numbers(low, high) => "{low} to {high}, or ?"
+  }
+}
+
+// What may be typed, for a sentence.
+pub fn describe(scale: Scale) -> Text {
+  known = match scale {
+    :yes_no => "yes or no"
+    :choices(choices) => "one of {choices.join(", ")}"
+    :numbers(low, high) => "a whole number from {low} to {high}"
+  }
+
+  "{known}, or ? if you can't tell"
+}
