@@ -3,6 +3,7 @@ import time
 import ./commands { Command }
 import ./readings
 import ./reasoning { Answers, Step }
+import ./reasons
 import ./rulebook { Check, Rulebook }
 
 // The answers are all that's remembered. Everything else is worked out from them when it's needed.
@@ -38,11 +39,8 @@ pub fn Interview.reply(edit self, line: Str) -> Text? {
 fn Interview.describe_step(self) -> Text {
   match @step() {
     :ask(check) => question(@book.checks[check])
-    :verdict(at) => {
-      outcome = @book.outcomes[at]
-      "Verdict: {@book.facts[outcome.fact].name}\n{outcome.advice}\n\n"
-    }
-    :no_verdict => "No verdict: ask a repairer.\n\n"
+    :verdict(outcome) => "{reasons.verdict(@book, @answers, outcome)}\n"
+    :no_verdict => "{reasons.no_verdict(@book, @answers)}\n"
   }
 }
 

@@ -66,3 +66,53 @@ test "a line that isn't understood changes nothing" {
   expect reply_to("yes,no,yes") == "Type done to leave, or help for more.\n"
   expect after("yes,no,yes").answers == after("yes,no").answers
 }
+
+test "a verdict comes with its advice and its reasons" {
+  expect reply_to("yes,no").trim() == """
+    Verdict: strip
+    Strip it.
+
+    Reasons:
+      strip holds. Boards are dear.
+        Line 9 needs dead, and dead holds.
+      dead holds.
+        Line 8 needs wet, and you answered yes.
+        Line 8 needs not boots, and you answered no.
+    """
+}
+
+test "the reasons say why the outcomes above lost, and explain each fact once" {
+  expect reply_to("no,?,cracked").trim() == """
+    Verdict: repair
+    Repair it.
+
+    Reasons:
+      repair holds.
+        Line 10 needs not dead, and dead is ruled out.
+        Line 10 needs screen is cracked, and you answered cracked.
+      dead is ruled out.
+        Line 8 needs wet, but you answered no.
+      strip is ruled out.
+        Line 9 needs dead, but dead is ruled out.
+    """
+  expect reply_to("no,no,good").contains("\n  reuse holds, as no other outcome does.\n")
+}
+
+test "with no verdict, it says what stands in the way" {
+  expect reply_to("?,no").trim() == """
+    No verdict: ask a repairer.
+    Still possible: strip, repair, reuse
+    You couldn't tell: wet
+
+    Reasons:
+      strip is undecided.
+        Line 9 needs dead, but dead is undecided.
+      dead is undecided.
+        Line 8 needs wet, but you couldn't tell.
+    """
+}
+
+test "a laptop that no rule fits has no verdict" {
+  expect reply_to("no,no,good", rules.replace("otherwise reuse", "reuse if boots"))
+    .starts_with("\nNo verdict: ask a repairer.\nEvery outcome is ruled out.\n")
+}

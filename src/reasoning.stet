@@ -52,6 +52,16 @@ pub fn Ways.to(self, holds: Bool) -> Way {
   if holds { @to_hold } else { @to_fail }
 }
 
+pub table Status | phrase: Str {
+  holding        | "holds"
+  failed         | "is ruled out"
+  undecided      | "is undecided"
+}
+
+pub fn Ways.status(self) -> Status {
+  if @to_hold == :reached { :holding } else if @to_fail == :reached { :failed } else { :undecided }
+}
+
 // The way to show that a condition is met, or if `holds` is false, that it isn't.
 pub fn condition_way(condition: Condition, holds: Bool, answers: Answers, known: [Ways]) -> Way {
   wanted = holds == condition.expected

@@ -1,0 +1,31 @@
+import random
+import ./samples { all_answers, random_book }
+
+test "the answers that the reasons cite are enough for the verdict" (seed: u32) {
+  var rng = random.new(seed)
+  book = random_book(edit rng)
+  for answers in all_answers() {
+    :verdict(winner) = reasoning.next_step(book, answers) else continue
+    roots = book.outcomes[..winner + 1].map(outcome => outcome.fact)
+    cited = cited_checks(gather(roots, book, answers, reasoning.work_out(book, answers)))
+    expect cited.all(check => answers.get(check) is some(:reading(_)))
+
+    var fewer = copy answers
+    fewer.retain((check, _) => cited.has(check))
+    expect reasoning.next_step(book, fewer) == :verdict(winner)
+  }
+}
+
+test "with no verdict, every outcome is ruled out or an unknown check is named" (seed: u32) {
+  var rng = random.new(seed)
+  book = random_book(edit rng)
+  for answers in all_answers() {
+    if reasoning.next_step(book, answers) != :no_verdict { continue }
+    text = no_verdict(book, answers)
+    if text.contains("Every outcome is ruled out.") {
+      expect not text.contains("undecided") and not text.contains("couldn't tell")
+    } else {
+      expect text.contains("You couldn't tell: check")
+    }
+  }
+}
