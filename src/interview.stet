@@ -5,6 +5,7 @@ import ./readings
 import ./reasoning { Answers, Step }
 import ./reasons
 import ./rulebook { Check, Rulebook }
+import ./why
 
 // The answers are all that's remembered. Everything else is worked out from them when it's needed.
 pub type Interview { pub readonly book: Rulebook, pub readonly answers: Answers = Map() }
@@ -14,7 +15,7 @@ pub fn Interview.new(take book: Rulebook) -> Interview { Interview { book } }
 pub fn Interview.step(self) -> Step { reasoning.next_step(@book, @answers) }
 
 pub fn Interview.opening(self) -> Text {
-  "Type ? if you can't tell, or help for more.\n\n{@describe_step()}"
+  "Type ? if you can't tell, why to see why a check matters, or help for more.\n\n{@describe_step()}"
 }
 
 pub fn Interview.prompt(self) -> Text {
@@ -31,6 +32,7 @@ pub fn Interview.reply(edit self, line: Str) -> Text? {
       @answers[check] = answer
       "\n{@describe_step()}"
     }
+    :why(check) => why.explain(check, @book, @answers)
     :help => commands.help
     :quit => none
   }

@@ -116,3 +116,27 @@ test "a laptop that no rule fits has no verdict" {
   expect reply_to("no,no,good", rules.replace("otherwise reuse", "reuse if boots"))
     .starts_with("\nNo verdict: ask a repairer.\nEvery outcome is ruled out.\n")
 }
+
+test "why follows the rules from an outcome to the check" {
+  expect reply_to("yes,why").trim() == """
+    The verdict could still be strip.
+      Line 9 could show strip: strip if dead
+        Boards are dear.
+      Line 8 could show dead: dead if wet and not boots
+    That needs boots, and no check that still matters is quicker.
+    """
+  expect reply_to("yes,no,why") == "Nothing is being asked. The reasons are above.\n"
+}
+
+test "why says when a check can only rule an outcome out" {
+  expect reply_to(
+    "?,why",
+    rules.replace("repair if not dead and", "repair if").replace("boots and", ""),
+  ).trim() == """
+    The verdict could still be repair, but only if strip is ruled out.
+      Line 9 has to fail to rule out strip: strip if dead
+        Boards are dear.
+      Line 8 has to fail to rule out dead: dead if wet and not boots
+    That needs boots, and no check that still matters is quicker.
+    """
+}
