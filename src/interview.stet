@@ -4,6 +4,7 @@ import ./commands { Command }
 import ./readings
 import ./reasoning { Answers, Step }
 import ./reasons
+import ./review
 import ./rulebook { Check, Rulebook }
 import ./why
 
@@ -26,17 +27,40 @@ pub fn Interview.prompt(self) -> Text {
 
 // Returns none when the volunteer leaves.
 pub fn Interview.reply(edit self, line: Str) -> Text? {
-  command = commands.parse(line, @book, @step()) catch refusal { return "{refusal.advice}\n" }
+  step = @step()
+  command = commands.parse(line, @book, @answers, step) catch refusal {
+    return "{refusal.advice}\n"
+  }
+
+  before = @answers
+  @apply(command)
   match command {
-    :answer(check, answer) => {
-      @answers[check] = answer
-      "\n{@describe_step()}"
+    :answer(_, _) => "\n{@describe_step()}"
+    :change(check, _) | :undo(check) => {
+      text = review.revision(check, @book, before, @answers)
+
+      // A question that's still waiting isn't put again. An ending is, as its reasons may differ.
+      if step is :ask(_) and step == @step() { text } else { "{text}\n{@describe_step()}" }
     }
     :why(check) => why.explain(check, @book, @answers)
+    :answers => review.so_far(@book, @answers)
     :help => commands.help
     :quit => none
   }
 }
+
+fn Interview.apply(edit self, command: Command) {
+  match command {
+    :answer(check, answer) | :change(check, answer) => {
+      @take_back(check)  // A changed answer becomes the latest.
+      @answers[check] = answer
+    }
+    :undo(check) => @take_back(check)
+    :why(_) | :answers | :help | :quit => {}
+  }
+}
+
+fn Interview.take_back(edit self, check: Size) { @answers.retain((each, _) => each != check) }
 
 fn Interview.describe_step(self) -> Text {
   match @step() {

@@ -1,4 +1,6 @@
+import random
 import ./loader
+import ./samples { check_count, random_book }
 
 const rules: Str = """
   outcome strip "Strip it."
@@ -63,7 +65,8 @@ test "case, spaces and curly apostrophes don't matter" {
 test "a line that isn't understood changes nothing" {
   expect reply_to("no idea") == "The answer has to be yes or no, or ? if you can't tell.\n"
   expect after("no idea, ,help").answers.is_empty()
-  expect reply_to("yes,no,yes") == "Type done to leave, or help for more.\n"
+  expect reply_to("yes,no,yes")
+    == "Type done to leave, or change or undo an answer. Type help to see how.\n"
   expect after("yes,no,yes").answers == after("yes,no").answers
 }
 
@@ -139,4 +142,106 @@ test "why says when a check can only rule an outcome out" {
       Line 8 has to fail to rule out dead: dead if wet and not boots
     That needs boots, and no check that still matters is quicker.
     """
+}
+
+test "a change withdraws what rested on the answer, even the verdict, and keeps the others" {
+  expect reply_to("yes,no,change wet no").trim() == """
+    Changed wet from yes to no. Kept your 1 other answer.
+    Withdrawn:
+      dead holds
+      strip holds
+      repair is ruled out
+      the verdict is strip
+
+    How's the screen? (about 1m)
+    """
+  expect after("yes,no,change wet no").answers == after("no,no").answers
+}
+
+test "a conclusion that has other support stays, and a waiting question isn't put again" {
+  expect reply_to("no,yes,change wet can't tell")
+    == "Changed wet from no to can't tell. Kept your 1 other answer.\n"
+}
+
+test "an answer that stopped mattering is used when it matters again" {
+  expect after("no,no,cracked,change wet yes").step() == :verdict(0)
+  expect after("no,no,cracked,change wet yes,change wet no").step() == :verdict(1)
+}
+
+test "a repairer's answer to an unknown check lets the interview go on" {
+  expect reply_to("?,no,change wet no").ends_with("\nHow's the screen? (about 1m)\n")
+}
+
+test "undo takes back the latest answer, or a named one" {
+  expect reply_to("no,yes,undo").starts_with("Took back boots, which was yes.")
+  expect after("no,yes,undo").prompt() == "boots [yes/no/?]> "
+  expect reply_to("no,yes,change wet yes,undo").starts_with("Took back wet, which was yes.")
+  expect after("no,no,good,undo wet").prompt() == "wet [yes/no/?]> "
+  expect after("no,no,good,undo wet,no").step() == :verdict(2)
+}
+
+test "a change that can't be made changes nothing" {
+  line = each("change", "change wet", "change wet 3", "change boots no", "undo boots", "undo wet x")
+  expect after("no,{line}").answers == after("no").answers
+  expect reply_to("undo") == "There's no answer to take back.\n"
+}
+
+test "answers lists the answers and what follows from them" {
+  expect reply_to("answers") == "You haven't answered anything yet.\n"
+  expect reply_to("?,yes,answers").trim() == """
+    Your answers:
+      wet    can't tell  Is it wet?
+      boots  yes         Does it boot?
+    What follows:
+      dead is ruled out
+      strip is ruled out
+    """
+}
+
+type Word = yes | no | unsure
+type Which = Int where 0 <= it < check_count
+type Move = say(Word) | change(Which, Word) | undo(Which) | undo_latest | why
+
+test "any conversation keeps the answers that a plain list does" (seed: u32, moves: List<Move>) {
+  var rng = random.new(seed), given = List<(Text, Word)>()
+  var interview = Interview(random_book(edit rng))
+  for move in moves {
+    // The prompt names the check that's being asked for, unless the interview has ended.
+    asked = interview.prompt().cut(' ').0 + ""
+    expect not given.any(entry => entry.0 == asked)
+
+    match move {
+      :say(word) => {
+        _ = interview.reply(word.name)
+        if asked != "[done]>" { given.push((asked, word)) }
+      }
+      :change(n, word) => {
+        _ = interview.reply("change check{n} {word.name}")
+        if given.find_where(entry => entry.0 == "check{n}") is some(at) {
+          given.push((given.remove(at).0, word))
+        }
+      }
+      :undo(n) => {
+        _ = interview.reply("undo check{n}")
+        given.retain(entry => entry.0 != "check{n}")
+      }
+      :undo_latest => {
+        _ = interview.reply("undo")
+        _ = given.pop()
+      }
+      :why => _ = interview.reply("why")
+    }
+
+    kept = interview.answers.map(
+      (check, answer) => (
+        copy interview.book.checks[check].name,
+        match answer {
+          :reading(n) => if n == 1 { Word.yes } else { Word.no }
+          :cant_tell => Word.unsure
+        },
+      )
+    )
+
+    expect kept == given
+  }
 }
