@@ -62,12 +62,29 @@ pub fn Ways.status(self) -> Status {
   if @to_hold == :reached { :holding } else if @to_fail == :reached { :failed } else { :undecided }
 }
 
+// What follows from some answers. Findings borrow the answers, and so can't outlast a change.
+pub type Findings {
+  pub readonly book: read Rulebook,
+  pub readonly answers: read Answers,
+  pub readonly facts: List<Ways>,
+}
+
+pub fn work_out(book: Rulebook, answers: Answers) -> Findings {
+  var findings = Findings { book, answers, facts: [] }
+  for fact in book.facts {
+    ways = Ways { to_hold: findings.fact_way(fact, true), to_fail: findings.fact_way(fact, false) }
+    findings.facts.push(ways)
+  }
+
+  findings
+}
+
 // The way to show that a condition is met, or if `holds` is false, that it isn't.
-pub fn condition_way(condition: Condition, holds: Bool, answers: Answers, known: [Ways]) -> Way {
+pub fn Findings.condition_way(self, condition: Condition, holds: Bool) -> Way {
   wanted = holds == condition.expected
   match condition.subject {
-    :fact(fact) => known[fact].to(wanted)
-    :check(check, test) => match answers.get(check) {
+    :fact(fact) => @facts[fact].to(wanted)
+    :check(check, test) => match @answers.get(check) {
       none => :ask(check)
       some(:cant_tell) => :blocked
       some(:reading(reading)) => if test.passes(reading) == wanted { :reached } else { :blocked }
@@ -75,36 +92,22 @@ pub fn condition_way(condition: Condition, holds: Bool, answers: Answers, known:
   }
 }
 
-pub fn rule_way(rule: Rule, holds: Bool, answers: Answers, known: [Ways]) -> Way {
-  ways = rule.conditions.map(condition => condition_way(condition, holds, answers, known))
+pub fn Findings.rule_way(self, rule: Rule, holds: Bool) -> Way {
+  ways = rule.conditions.map(condition => @condition_way(condition, holds))
   if holds { all_of(ways) } else { any_of(ways) }
 }
 
-fn fact_way(fact: Fact, holds: Bool, answers: Answers, known: [Ways]) -> Way {
-  ways = fact.rules.map(rule => rule_way(rule, holds, answers, known))
+fn Findings.fact_way(self, fact: Fact, holds: Bool) -> Way {
+  ways = fact.rules.map(rule => @rule_way(rule, holds))
   if holds { any_of(ways) } else { all_of(ways) }
 }
 
-// Returns the ways of each fact. Nothing is carried over from one answer to the next, so no
-// conclusion can outlive an answer that it rested on.
-pub fn work_out(book: Rulebook, answers: Answers) -> List<Ways> {
-  var known = List<Ways>()
-  for fact in book.facts {
-    known.push(Ways {
-      to_hold: fact_way(fact, true, answers, known),
-      to_fail: fact_way(fact, false, answers, known),
-    })
-  }
-
-  known
-}
-
 // Returns the way to make each outcome the verdict.
-pub fn verdict_ways(book: Rulebook, known: [Ways]) -> List<Way> {
+pub fn Findings.verdict_ways(self) -> List<Way> {
   var ways = List<Way>(), to_rule_out_above = Way.reached
-  for outcome in book.outcomes {
-    ways.push(both(to_rule_out_above, known[outcome.fact].to_hold))
-    to_rule_out_above = both(to_rule_out_above, known[outcome.fact].to_fail)
+  for outcome in @book.outcomes {
+    ways.push(both(to_rule_out_above, @facts[outcome.fact].to_hold))
+    to_rule_out_above = both(to_rule_out_above, @facts[outcome.fact].to_fail)
   }
 
   ways
@@ -113,7 +116,7 @@ pub fn verdict_ways(book: Rulebook, known: [Ways]) -> List<Way> {
 pub type Step = ask(check: Size) | verdict(outcome: Size) | no_verdict
 
 pub fn next_step(book: Rulebook, answers: Answers) -> Step {
-  ways = verdict_ways(book, work_out(book, answers))
+  ways = work_out(book, answers).verdict_ways()
   if ways.find(:reached) is some(outcome) { return :verdict(outcome) }
   if any_of(ways) is :ask(check) { :ask(check) } else { :no_verdict }
 }

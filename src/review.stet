@@ -7,7 +7,7 @@ import ./rulebook { Rulebook }
 // Returns a phrase for each fact that the answers decide, and for the verdict.
 fn conclusions(book: Rulebook, answers: Answers) -> List<Text> {
   var found = List<Text>()
-  for at, ways in reasoning.work_out(book, answers) {
+  for at, ways in reasoning.work_out(book, answers).facts {
     fact = book.facts[at]
     is_otherwise = fact.rules.any(rule => rule.conditions.is_empty())
     if ways.status() == :undecided or is_otherwise { continue }

@@ -1,5 +1,5 @@
 // Explains a question by the chain of undecided rules that leads from an outcome back to it.
-import ./reasoning { Answers, Way, condition_way, rule_way }
+import ./reasoning { Answers, Way }
 import ./rulebook { Rule, Rulebook }
 
 data Goal { fact: Size, holds: Bool }
@@ -14,23 +14,23 @@ data Chain { aim: Size, links: List<Link> }
 // also the quickest for each goal on the way to it, so the chain just follows the goals that name
 // it.
 fn chain_to(check: Size, book: Rulebook, answers: Answers) -> Chain {
-  known = reasoning.work_out(book, answers)
+  findings = reasoning.work_out(book, answers)
   asked = Way.ask(check)
-  aim = reasoning.verdict_ways(book, known).find(asked) else panic("a verdict needs the check")
+  aim = findings.verdict_ways().find(asked) else panic("a verdict needs the check")
 
   var goal = Goal { fact: book.outcomes[aim].fact, holds: true }, links = List<Link>()
-  if known[goal.fact].to_hold != asked {
-    rival = book.outcomes[..aim].first_where(above => known[above.fact].to_fail == asked)
+  if findings.facts[goal.fact].to_hold != asked {
+    rival = book.outcomes[..aim].first_where(above => findings.facts[above.fact].to_fail == asked)
       else panic("if the outcome doesn't need the check, one above it does")
     goal = Goal { fact: rival.fact, holds: false }
   }
 
   loop {
     rule = book.facts[goal.fact].rules.first_where(
-      each => rule_way(each, goal.holds, answers, known) == asked
+      each => findings.rule_way(each, goal.holds) == asked
     ) else panic("a fact's way comes from one of its rules")
     condition = rule.conditions.first_where(
-      each => condition_way(each, goal.holds, answers, known) == asked
+      each => findings.condition_way(each, goal.holds) == asked
     ) else panic("a rule's way comes from one of its conditions")
 
     links.push(Link { goal, rule })

@@ -6,13 +6,13 @@ test "every question has a chain of undecided rules from an outcome to it" (seed
   book = random_book(edit rng)
   for answers in all_answers() {
     :ask(asked) = reasoning.next_step(book, answers) else continue
-    known = reasoning.work_out(book, answers)
+    findings = reasoning.work_out(book, answers)
     links = chain_to(asked, book, answers).links
     expect book.outcomes.any(outcome => outcome.fact == links[0].goal.fact)
     for at, link in links {
       expect book.facts[link.goal.fact].rules.has(link.rule)
-      expect known[link.goal.fact].status() == :undecided
-      expect rule_way(link.rule, false, answers, known) != :reached
+      expect findings.facts[link.goal.fact].status() == :undecided
+      expect findings.rule_way(link.rule, false) != :reached
       expect link.rule.conditions.any(condition => match condition.subject {
         :fact(fact) => at + 1 < links.size and fact == links[at + 1].goal.fact
         :check(check, _) => at + 1 == links.size and check == asked
