@@ -3,6 +3,7 @@
 // A verdict needs its outcome to hold and those above it to fail. Each of those goals needs the
 // same of rules, a rule of its conditions, and so on back to the checks. Goals share facts, so each
 // fact's two goals are worked out once, into a table.
+import ./meaning { shows_condition, shows_fact, shows_rule, shows_verdict }
 import ./rulebook { Condition, Fact, Rule, Rulebook }
 
 pub type Answer = reading(Int) | cant_tell
@@ -34,12 +35,18 @@ table either(a: Way, b: Way) -> Way {
 }
 
 fn all_of(ways: [Way]) -> Way {
+  claim (result == :reached) == every way in ways { way == :reached }
+  claim (result == :blocked) == any way in ways { way == :blocked }
+
   var whole = Way.reached
   for way in ways { whole = both(whole, way) }
   whole
 }
 
 fn any_of(ways: [Way]) -> Way {
+  claim (result == :reached) == any way in ways { way == :reached }
+  claim (result == :blocked) == every way in ways { way == :blocked }
+
   var whole = Way.blocked
   for way in ways { whole = either(whole, way) }
   whole
@@ -68,10 +75,24 @@ pub type Findings {
   pub readonly answers: read Answers,
   pub readonly facts: List<Ways>,
 }
+  claim every at in 0..@facts.size {
+    is_fact_way(@book, @answers, at, true, @facts[at].to_hold)
+      and is_fact_way(@book, @answers, at, false, @facts[at].to_fail)
+  }
+
+spec fn is_fact_way(book: Rulebook, answers: Answers, fact: Int, holds: Bool, way: Way) -> Bool {
+  (way == :reached) == shows_fact(book, answers, :already, fact, holds)
+    and (way != :blocked) == shows_fact(book, answers, :at_best, fact, holds)
+}
 
 pub fn work_out(book: Rulebook, answers: Answers) -> Findings {
+  claim identical(result.book, book) and identical(result.answers, answers)
+
   var findings = Findings { book, answers, facts: [] }
-  for fact in book.facts {
+  for at, fact in book.facts {
+    invariant findings.facts.size == at
+    invariant identical(findings.book, book) and identical(findings.answers, answers)
+
     ways = Ways { to_hold: findings.fact_way(fact, true), to_fail: findings.fact_way(fact, false) }
     findings.facts.push(ways)
   }
@@ -81,6 +102,11 @@ pub fn work_out(book: Rulebook, answers: Answers) -> Findings {
 
 // The way to show that a condition is met, or if `holds` is false, that it isn't.
 pub fn Findings.condition_way(self, condition: Condition, holds: Bool) -> Way {
+  claim (result == :reached)
+    == shows_condition(@book, @answers, :already, @facts.size, condition, holds)
+  claim (result != :blocked)
+    == shows_condition(@book, @answers, :at_best, @facts.size, condition, holds)
+
   wanted = holds == condition.expected
   match condition.subject {
     :fact(fact) => @facts[fact].to(wanted)
@@ -93,19 +119,43 @@ pub fn Findings.condition_way(self, condition: Condition, holds: Bool) -> Way {
 }
 
 pub fn Findings.rule_way(self, rule: Rule, holds: Bool) -> Way {
+  claim (result == :reached) == shows_rule(@book, @answers, :already, @facts.size, rule, holds)
+  claim (result != :blocked) == shows_rule(@book, @answers, :at_best, @facts.size, rule, holds)
+
   ways = rule.conditions.map(condition => @condition_way(condition, holds))
   if holds { all_of(ways) } else { any_of(ways) }
 }
 
 fn Findings.fact_way(self, fact: Fact, holds: Bool) -> Way {
+  proved require @facts.size < @book.facts.size and identical(fact, @book.facts[@facts.size])
+  claim is_fact_way(@book, @answers, @facts.size, holds, result)
+
   ways = fact.rules.map(rule => @rule_way(rule, holds))
   if holds { any_of(ways) } else { all_of(ways) }
 }
 
+spec fn is_verdict_way(book: Rulebook, answers: Answers, outcome: Int, way: Way) -> Bool {
+  (way == :reached) == shows_verdict(book, answers, :already, outcome)
+    and (way != :blocked) == shows_verdict(book, answers, :at_best, outcome)
+}
+
 // Returns the way to make each outcome the verdict.
 pub fn Findings.verdict_ways(self) -> List<Way> {
+  claim result.size == @book.outcomes.size
+  claim every at in 0..result.size { is_verdict_way(@book, @answers, at, result[at]) }
+
   var ways = List<Way>(), to_rule_out_above = Way.reached
-  for outcome in @book.outcomes {
+  for at, outcome in @book.outcomes {
+    invariant ways.size == at
+    invariant every i in 0..at { is_verdict_way(@book, @answers, i, ways[i]) }
+    invariant (to_rule_out_above == :reached) == every i in 0..at {
+      shows_fact(@book, @answers, :already, @book.outcomes[i].fact, false)
+    }
+
+    invariant (to_rule_out_above != :blocked) == every i in 0..at {
+      shows_fact(@book, @answers, :at_best, @book.outcomes[i].fact, false)
+    }
+
     ways.push(both(to_rule_out_above, @facts[outcome.fact].to_hold))
     to_rule_out_above = both(to_rule_out_above, @facts[outcome.fact].to_fail)
   }
@@ -116,7 +166,29 @@ pub fn Findings.verdict_ways(self) -> List<Way> {
 pub type Step = ask(check: Size) | verdict(outcome: Size) | no_verdict
 
 pub fn next_step(book: Rulebook, answers: Answers) -> Step {
+  // There's a verdict as soon as the answers show one, and no verdict only when they never could.
+  claim if result is :verdict(outcome) { shows_verdict(book, answers, :already, outcome) }
+  claim (result is :verdict(_))
+    == any outcome in 0..book.outcomes.size { shows_verdict(book, answers, :already, outcome) }
+  claim (result is :no_verdict) == every outcome in 0..book.outcomes.size {
+    not shows_verdict(book, answers, :at_best, outcome)
+  }
+
   ways = work_out(book, answers).verdict_ways()
   if ways.find(:reached) is some(outcome) { return :verdict(outcome) }
   if any_of(ways) is :ask(check) { :ask(check) } else { :no_verdict }
+}
+
+// An unknown never counts as a no or a yes: a verdict is right for every laptop that could have
+// given these answers.
+pub proof fn verdict_is_no_guess(book: Rulebook, answers: Answers, laptop: [Int]) {
+  require meaning.could_be(laptop, answers)
+
+  claim if next_step(book, answers) is :verdict(outcome) {
+    meaning.is_right_for(book, laptop, outcome)
+  }
+
+  if next_step(book, answers) is :verdict(outcome) {
+    meaning.shown_verdict_is_right(book, answers, laptop, outcome)
+  }
 }

@@ -1,0 +1,109 @@
+// What a rulebook means, for the claims in reasoning.stet. None of this is built into the program.
+//
+// `user` is the position of the fact whose rule this is. A rulebook's rules only use earlier facts,
+// and repeating that here shows that the recursion ends.
+import ./reasoning { Answers }
+import ./rulebook { Condition, Rule, Rulebook }
+
+part proofs/meaning
+
+// --- What's true of a laptop
+
+// A laptop is the real reading of every check, whether or not anyone has made it.
+pub spec fn could_be(laptop: [Int], answers: Answers) -> Bool {
+  every check, answer in answers {
+    if answer is :reading(reading) { check < laptop.size and laptop[check] == reading }
+  }
+}
+
+spec fn is_met(book: Rulebook, laptop: [Int], user: Int, condition: Condition) -> Bool {
+  decreases (max(user, 0), 0)
+
+  condition.expected == match condition.subject {
+    :check(check, test) => check < laptop.size and test.passes(laptop[check])
+    :fact(fact) => fact < user and is_true(book, laptop, fact)
+  }
+}
+
+spec fn is_true(book: Rulebook, laptop: [Int], fact: Int) -> Bool {
+  decreases (max(fact, 0), 1)
+
+  0 <= fact < book.facts.size and any rule in book.facts[fact].rules {
+    every condition in rule.conditions { is_met(book, laptop, fact, condition) }
+  }
+}
+
+// The outcome is the first whose rules are true of the laptop.
+pub spec fn is_right_for(book: Rulebook, laptop: [Int], outcome: Int) -> Bool {
+  0 <= outcome < book.outcomes.size
+    and is_true(book, laptop, book.outcomes[outcome].fact)
+    and every above in 0..outcome { not is_true(book, laptop, book.outcomes[above].fact) }
+}
+
+// --- What some answers show
+
+// `already` is by the answers alone, and `at_best` is if each unanswered check goes as needed.
+pub type When = already | at_best
+
+pub spec fn shows_condition(
+  book: Rulebook,
+  answers: Answers,
+  when: When,
+  user: Int,
+  condition: Condition,
+  holds: Bool,
+) -> Bool {
+  decreases (max(user, 0), 0)
+
+  wanted = holds == condition.expected
+  match condition.subject {
+    :fact(fact) => fact < user and shows_fact(book, answers, when, fact, wanted)
+    :check(check, test) => match answers.get(check) {
+      some(:reading(reading)) => test.passes(reading) == wanted
+      some(:cant_tell) => false
+      none => when == :at_best
+    }
+  }
+}
+
+pub spec fn shows_rule(
+  book: Rulebook,
+  answers: Answers,
+  when: When,
+  user: Int,
+  rule: Rule,
+  holds: Bool,
+) -> Bool {
+  decreases (max(user, 0), 1)
+
+  if holds {
+    every each in rule.conditions { shows_condition(book, answers, when, user, each, true) }
+  } else {
+    any each in rule.conditions { shows_condition(book, answers, when, user, each, false) }
+  }
+}
+
+pub spec fn shows_fact(
+  book: Rulebook,
+  answers: Answers,
+  when: When,
+  fact: Int,
+  holds: Bool,
+) -> Bool {
+  decreases (max(fact, 0), 2)
+
+  if not 0 <= fact < book.facts.size { return false }
+  if holds {
+    any rule in book.facts[fact].rules { shows_rule(book, answers, when, fact, rule, true) }
+  } else {
+    every rule in book.facts[fact].rules { shows_rule(book, answers, when, fact, rule, false) }
+  }
+}
+
+pub spec fn shows_verdict(book: Rulebook, answers: Answers, when: When, outcome: Int) -> Bool {
+  0 <= outcome < book.outcomes.size
+    and shows_fact(book, answers, when, book.outcomes[outcome].fact, true)
+    and every above in 0..outcome {
+      shows_fact(book, answers, when, book.outcomes[above].fact, false)
+    }
+}

@@ -1,0 +1,70 @@
+part of meaning
+
+proof fn shown_condition_is_true(
+  book: Rulebook,
+  answers: Answers,
+  laptop: [Int],
+  user: Int,
+  condition: Condition,
+  holds: Bool,
+) {
+  require could_be(laptop, answers),
+    shows_condition(book, answers, :already, user, condition, holds)
+  claim is_met(book, laptop, user, condition) == holds
+  decreases (max(user, 0), 0)
+
+  if condition.subject is :fact(fact) {
+    shown_fact_is_true(book, answers, laptop, fact, holds == condition.expected)
+  }
+}
+
+proof fn shown_rule_is_true(
+  book: Rulebook,
+  answers: Answers,
+  laptop: [Int],
+  user: Int,
+  rule: Rule,
+  holds: Bool,
+) {
+  require could_be(laptop, answers), shows_rule(book, answers, :already, user, rule, holds)
+  claim holds == every each in rule.conditions { is_met(book, laptop, user, each) }
+  decreases (max(user, 0), 1)
+
+  prove every each in rule.conditions {
+    if shows_condition(book, answers, :already, user, each, holds) {
+      is_met(book, laptop, user, each) == holds
+    }
+  } by {
+    shown_condition_is_true(book, answers, laptop, user, each, holds)
+  }
+}
+
+proof fn shown_fact_is_true(
+  book: Rulebook,
+  answers: Answers,
+  laptop: [Int],
+  fact: Int,
+  holds: Bool,
+) {
+  require could_be(laptop, answers), shows_fact(book, answers, :already, fact, holds)
+  claim is_true(book, laptop, fact) == holds
+  decreases (max(fact, 0), 2)
+
+  prove every rule in book.facts[fact].rules {
+    if shows_rule(book, answers, :already, fact, rule, holds) {
+      holds == every each in rule.conditions { is_met(book, laptop, fact, each) }
+    }
+  } by {
+    shown_rule_is_true(book, answers, laptop, fact, rule, holds)
+  }
+}
+
+pub proof fn shown_verdict_is_right(book: Rulebook, answers: Answers, laptop: [Int], outcome: Int) {
+  require could_be(laptop, answers), shows_verdict(book, answers, :already, outcome)
+  claim is_right_for(book, laptop, outcome)
+
+  shown_fact_is_true(book, answers, laptop, book.outcomes[outcome].fact, true)
+  prove every above in 0..outcome { not is_true(book, laptop, book.outcomes[above].fact) } by {
+    shown_fact_is_true(book, answers, laptop, book.outcomes[above].fact, false)
+  }
+}
