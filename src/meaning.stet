@@ -107,3 +107,83 @@ pub spec fn shows_verdict(book: Rulebook, answers: Answers, when: When, outcome:
       shows_fact(book, answers, when, book.outcomes[above].fact, false)
     }
 }
+
+// --- Which checks still matter
+
+// The answers don't show the goal or its opposite, and the unanswered checks could show the goal.
+pub spec fn is_open_rule(
+  book: Rulebook,
+  answers: Answers,
+  user: Int,
+  rule: Rule,
+  holds: Bool,
+) -> Bool {
+  not shows_rule(book, answers, :already, user, rule, true)
+    and not shows_rule(book, answers, :already, user, rule, false)
+    and shows_rule(book, answers, :at_best, user, rule, holds)
+}
+
+pub spec fn is_open_fact(book: Rulebook, answers: Answers, fact: Int, holds: Bool) -> Bool {
+  not shows_fact(book, answers, :already, fact, true)
+    and not shows_fact(book, answers, :already, fact, false)
+    and shows_fact(book, answers, :at_best, fact, holds)
+}
+
+pub spec fn condition_needs(
+  book: Rulebook,
+  answers: Answers,
+  user: Int,
+  condition: Condition,
+  holds: Bool,
+  check: Size,
+) -> Bool {
+  decreases (max(user, 0), 0)
+
+  match condition.subject {
+    :fact(fact) =>
+      fact < user and fact_needs(book, answers, fact, holds == condition.expected, check)
+    :check(tested, _) => tested == check and not answers.has(check)
+  }
+}
+
+pub spec fn rule_needs(
+  book: Rulebook,
+  answers: Answers,
+  user: Int,
+  rule: Rule,
+  holds: Bool,
+  check: Size,
+) -> Bool {
+  decreases (max(user, 0), 1)
+
+  is_open_rule(book, answers, user, rule, holds)
+    and any each in rule.conditions { condition_needs(book, answers, user, each, holds, check) }
+}
+
+pub spec fn fact_needs(
+  book: Rulebook,
+  answers: Answers,
+  fact: Int,
+  holds: Bool,
+  check: Size,
+) -> Bool {
+  decreases (max(fact, 0), 2)
+
+  0 <= fact < book.facts.size
+    and is_open_fact(book, answers, fact, holds)
+    and any rule in book.facts[fact].rules { rule_needs(book, answers, fact, rule, holds, check) }
+}
+
+pub spec fn verdict_needs(book: Rulebook, answers: Answers, outcome: Int, check: Size) -> Bool {
+  0 <= outcome < book.outcomes.size
+    and shows_verdict(book, answers, :at_best, outcome)
+    and (fact_needs(book, answers, book.outcomes[outcome].fact, true, check)
+      or any above in 0..outcome {
+        fact_needs(book, answers, book.outcomes[above].fact, false, check)
+      })
+}
+
+// A chain of undecided rules leads to the check from a verdict that can still be reached.
+pub spec fn matters(book: Rulebook, answers: Answers, check: Size) -> Bool {
+  any outcome in 0..book.outcomes.size { verdict_needs(book, answers, outcome, check) }
+}

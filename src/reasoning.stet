@@ -3,7 +3,10 @@
 // A verdict needs its outcome to hold and those above it to fail. Each of those goals needs the
 // same of rules, a rule of its conditions, and so on back to the checks. Goals share facts, so each
 // fact's two goals are worked out once, into a table.
-import ./meaning { shows_condition, shows_fact, shows_rule, shows_verdict }
+import ./meaning {
+  condition_needs, fact_needs, matters, rule_needs, shows_condition, shows_fact, shows_rule,
+  shows_verdict, verdict_needs,
+}
 import ./rulebook { Condition, Fact, Rule, Rulebook }
 
 pub type Answer = reading(Int) | cant_tell
@@ -37,6 +40,11 @@ table either(a: Way, b: Way) -> Way {
 fn all_of(ways: [Way]) -> Way {
   claim (result == :reached) == every way in ways { way == :reached }
   claim (result == :blocked) == any way in ways { way == :blocked }
+  claim if result is :ask(check) {
+    ways.has(result) and every way in ways {
+      if way is :ask(other) { check <= other }
+    }
+  }
 
   var whole = Way.reached
   for way in ways { whole = both(whole, way) }
@@ -46,6 +54,11 @@ fn all_of(ways: [Way]) -> Way {
 fn any_of(ways: [Way]) -> Way {
   claim (result == :reached) == any way in ways { way == :reached }
   claim (result == :blocked) == every way in ways { way == :blocked }
+  claim if result is :ask(check) {
+    ways.has(result) and every way in ways {
+      if way is :ask(other) { check <= other }
+    }
+  }
 
   var whole = Way.blocked
   for way in ways { whole = either(whole, way) }
@@ -83,6 +96,12 @@ pub type Findings {
 spec fn is_fact_way(book: Rulebook, answers: Answers, fact: Int, holds: Bool, way: Way) -> Bool {
   (way == :reached) == shows_fact(book, answers, :already, fact, holds)
     and (way != :blocked) == shows_fact(book, answers, :at_best, fact, holds)
+    and (if way is :ask(check) {
+      fact_needs(book, answers, fact, holds, check) and not answers.has(check)
+    })
+    and (every other: Size {
+      if fact_needs(book, answers, fact, holds, other) { way is :ask(check) and check <= other }
+    })
 }
 
 pub fn work_out(book: Rulebook, answers: Answers) -> Findings {
@@ -106,6 +125,16 @@ pub fn Findings.condition_way(self, condition: Condition, holds: Bool) -> Way {
     == shows_condition(@book, @answers, :already, @facts.size, condition, holds)
   claim (result != :blocked)
     == shows_condition(@book, @answers, :at_best, @facts.size, condition, holds)
+  claim if result is :ask(check) {
+    condition_needs(@book, @answers, @facts.size, condition, holds, check)
+      and not @answers.has(check)
+  }
+
+  claim every other: Size {
+    if condition_needs(@book, @answers, @facts.size, condition, holds, other) {
+      result is :ask(check) and check <= other
+    }
+  }
 
   wanted = holds == condition.expected
   match condition.subject {
@@ -121,7 +150,17 @@ pub fn Findings.condition_way(self, condition: Condition, holds: Bool) -> Way {
 pub fn Findings.rule_way(self, rule: Rule, holds: Bool) -> Way {
   claim (result == :reached) == shows_rule(@book, @answers, :already, @facts.size, rule, holds)
   claim (result != :blocked) == shows_rule(@book, @answers, :at_best, @facts.size, rule, holds)
+  claim if result is :ask(check) {
+    rule_needs(@book, @answers, @facts.size, rule, holds, check) and not @answers.has(check)
+  }
 
+  claim every other: Size {
+    if rule_needs(@book, @answers, @facts.size, rule, holds, other) {
+      result is :ask(check) and check <= other
+    }
+  }
+
+  proof meaning.rule_is_settled(@book, @answers, @facts.size, rule, holds)
   ways = rule.conditions.map(condition => @condition_way(condition, holds))
   if holds { all_of(ways) } else { any_of(ways) }
 }
@@ -130,6 +169,7 @@ fn Findings.fact_way(self, fact: Fact, holds: Bool) -> Way {
   proved require @facts.size < @book.facts.size and identical(fact, @book.facts[@facts.size])
   claim is_fact_way(@book, @answers, @facts.size, holds, result)
 
+  proof meaning.fact_is_settled(@book, @answers, @facts.size, holds)
   ways = fact.rules.map(rule => @rule_way(rule, holds))
   if holds { any_of(ways) } else { all_of(ways) }
 }
@@ -137,6 +177,12 @@ fn Findings.fact_way(self, fact: Fact, holds: Bool) -> Way {
 spec fn is_verdict_way(book: Rulebook, answers: Answers, outcome: Int, way: Way) -> Bool {
   (way == :reached) == shows_verdict(book, answers, :already, outcome)
     and (way != :blocked) == shows_verdict(book, answers, :at_best, outcome)
+    and (if way is :ask(check) {
+      verdict_needs(book, answers, outcome, check) and not answers.has(check)
+    })
+    and (every other: Size {
+      if verdict_needs(book, answers, outcome, other) { way is :ask(check) and check <= other }
+    })
 }
 
 // Returns the way to make each outcome the verdict.
@@ -156,6 +202,21 @@ pub fn Findings.verdict_ways(self) -> List<Way> {
       shows_fact(@book, @answers, :at_best, @book.outcomes[i].fact, false)
     }
 
+    invariant if to_rule_out_above is :ask(check) {
+      (any i in 0..at {
+        fact_needs(@book, @answers, @book.outcomes[i].fact, false, check)
+      }) and not @answers.has(check)
+    }
+
+    invariant every other: Size {
+      if to_rule_out_above != :blocked
+          and (any i in 0..at {
+            fact_needs(@book, @answers, @book.outcomes[i].fact, false, other)
+          }) {
+        to_rule_out_above is :ask(check) and check <= other
+      }
+    }
+
     ways.push(both(to_rule_out_above, @facts[outcome.fact].to_hold))
     to_rule_out_above = both(to_rule_out_above, @facts[outcome.fact].to_fail)
   }
@@ -172,6 +233,14 @@ pub fn next_step(book: Rulebook, answers: Answers) -> Step {
     == any outcome in 0..book.outcomes.size { shows_verdict(book, answers, :already, outcome) }
   claim (result is :no_verdict) == every outcome in 0..book.outcomes.size {
     not shows_verdict(book, answers, :at_best, outcome)
+  }
+
+  // A check is asked for only if it has no answer and still matters, and is the quickest that does.
+  claim if result is :ask(check) { not answers.has(check) and matters(book, answers, check) }
+  claim if result is :ask(check) {
+    every other in 0..book.checks.size {
+      if matters(book, answers, other) { book.checks[check].cost <= book.checks[other].cost }
+    }
   }
 
   ways = work_out(book, answers).verdict_ways()

@@ -34,7 +34,7 @@ fn fact_truth(book: Rulebook, answers: Answers, fact: Size) -> Truth {
 
 // Each of these returns the checks that a goal needs, or none if it's out of reach.
 
-fn condition_needs(
+fn checks_for_condition(
   book: Rulebook,
   answers: Answers,
   condition: Condition,
@@ -42,27 +42,27 @@ fn condition_needs(
 ) -> List<Size>? {
   if condition_truth(book, answers, condition) == truth_of(holds) { return [] }
   match condition.subject {
-    :fact(fact) => fact_needs(book, answers, fact, holds == condition.expected)
+    :fact(fact) => checks_for_fact(book, answers, fact, holds == condition.expected)
     :check(check, _) => if answers.has(check) { none } else { [check] }
   }
 }
 
-fn rule_needs(book: Rulebook, answers: Answers, rule: Rule, holds: Bool) -> List<Size>? {
+fn checks_for_rule(book: Rulebook, answers: Answers, rule: Rule, holds: Bool) -> List<Size>? {
   truth = rule_truth(book, answers, rule)
   if truth != :unknown {
     return if truth == truth_of(holds) { [] } else { none }
   }
 
-  gather(rule.conditions.map(each => condition_needs(book, answers, each, holds)), holds)
+  gather(rule.conditions.map(each => checks_for_condition(book, answers, each, holds)), holds)
 }
 
-fn fact_needs(book: Rulebook, answers: Answers, fact: Size, holds: Bool) -> List<Size>? {
+fn checks_for_fact(book: Rulebook, answers: Answers, fact: Size, holds: Bool) -> List<Size>? {
   truth = fact_truth(book, answers, fact)
   if truth != :unknown {
     return if truth == truth_of(holds) { [] } else { none }
   }
 
-  gather(book.facts[fact].rules.map(rule => rule_needs(book, answers, rule, holds)), not holds)
+  gather(book.facts[fact].rules.map(rule => checks_for_rule(book, answers, rule, holds)), not holds)
 }
 
 fn gather(parts: [List<Size>?], needs_all: Bool) -> List<Size>? {
@@ -84,8 +84,8 @@ fn model_step(book: Rulebook, answers: Answers) -> Step {
 
   var needed = List<Size>()
   for i, outcome in book.outcomes {
-    var parts = book.outcomes[..i].map(above => fact_needs(book, answers, above.fact, false))
-    parts.push(fact_needs(book, answers, outcome.fact, true))
+    var parts = book.outcomes[..i].map(above => checks_for_fact(book, answers, above.fact, false))
+    parts.push(checks_for_fact(book, answers, outcome.fact, true))
     if gather(parts, true) is some(checks) { needed.extend(checks) }
   }
 

@@ -68,3 +68,57 @@ pub proof fn shown_verdict_is_right(book: Rulebook, answers: Answers, laptop: [I
     shown_fact_is_true(book, answers, laptop, book.outcomes[above].fact, false)
   }
 }
+
+// --- A goal is out of reach once its opposite has been shown.
+
+proof fn condition_is_settled(
+  book: Rulebook,
+  answers: Answers,
+  user: Int,
+  condition: Condition,
+  holds: Bool,
+) {
+  claim if shows_condition(book, answers, :already, user, condition, not holds) {
+    not shows_condition(book, answers, :at_best, user, condition, holds)
+  }
+
+  decreases (max(user, 0), 0)
+
+  if condition.subject is :fact(fact) and fact < user {
+    fact_is_settled(book, answers, fact, holds == condition.expected)
+  }
+}
+
+pub proof fn rule_is_settled(book: Rulebook, answers: Answers, user: Int, rule: Rule, holds: Bool) {
+  claim if shows_rule(book, answers, :already, user, rule, not holds) {
+    not shows_rule(book, answers, :at_best, user, rule, holds)
+  }
+
+  decreases (max(user, 0), 1)
+
+  prove every each in rule.conditions {
+    if shows_condition(book, answers, :already, user, each, not holds) {
+      not shows_condition(book, answers, :at_best, user, each, holds)
+    }
+  } by {
+    condition_is_settled(book, answers, user, each, holds)
+  }
+}
+
+pub proof fn fact_is_settled(book: Rulebook, answers: Answers, fact: Int, holds: Bool) {
+  claim if shows_fact(book, answers, :already, fact, not holds) {
+    not shows_fact(book, answers, :at_best, fact, holds)
+  }
+
+  decreases (max(fact, 0), 2)
+
+  if 0 <= fact < book.facts.size {
+    prove every rule in book.facts[fact].rules {
+      if shows_rule(book, answers, :already, fact, rule, not holds) {
+        not shows_rule(book, answers, :at_best, fact, rule, holds)
+      }
+    } by {
+      rule_is_settled(book, answers, fact, rule, holds)
+    }
+  }
+}
