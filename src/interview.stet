@@ -27,6 +27,11 @@ pub fn Interview.prompt(self) -> Text {
 
 // Returns none when the volunteer leaves.
 pub fn Interview.reply(edit self, line: Str) -> Text? {
+  // Whatever is typed, it touches one answer at most.
+  claim every a: Size, b: Size {
+    a == b or @answers.get(a) == (old @answers).get(a) or @answers.get(b) == (old @answers).get(b)
+  }
+
   step = @step()
   command = commands.parse(line, @book, @answers, step) catch refusal {
     return "{refusal.advice}\n"
@@ -50,6 +55,16 @@ pub fn Interview.reply(edit self, line: Str) -> Text? {
 }
 
 fn Interview.apply(edit self, command: Command) {
+  // The check that the command names gets its new answer or loses its old one, and the rest stay.
+  claim every check: Size {
+    match command {
+      :answer(named, answer) | :change(named, answer) if named == check =>
+        @answers.get(check) == answer
+      :undo(named) if named == check => not @answers.has(check)
+      else => @answers.get(check) == (old @answers).get(check)
+    }
+  }
+
   match command {
     :answer(check, answer) | :change(check, answer) => {
       @take_back(check)  // A changed answer becomes the latest.
