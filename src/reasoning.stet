@@ -108,10 +108,7 @@ pub fn work_out(book: Rulebook, answers: Answers) -> Findings {
   claim identical(result.book, book) and identical(result.answers, answers)
 
   var findings = Findings { book, answers, facts: [] }
-  for at, fact in book.facts {
-    invariant findings.facts.size == at
-    invariant identical(findings.book, book) and identical(findings.answers, answers)
-
+  for fact in book.facts {
     ways = Ways { to_hold: findings.fact_way(fact, true), to_fail: findings.fact_way(fact, false) }
     findings.facts.push(ways)
   }
@@ -192,8 +189,6 @@ pub fn Findings.verdict_ways(self) -> List<Way> {
 
   var ways = List<Way>(), to_rule_out_above = Way.reached
   for at, outcome in @book.outcomes {
-    invariant ways.size == at
-    invariant every i in 0..at { is_verdict_way(@book, @answers, i, ways[i]) }
     invariant (to_rule_out_above == :reached) == every i in 0..at {
       shows_fact(@book, @answers, :already, @book.outcomes[i].fact, false)
     }

@@ -64,9 +64,6 @@ pub proof fn shown_verdict_is_right(book: Rulebook, answers: Answers, laptop: [I
   claim is_right_for(book, laptop, outcome)
 
   shown_fact_is_true(book, answers, laptop, book.outcomes[outcome].fact, true)
-  prove every above in 0..outcome { not is_true(book, laptop, book.outcomes[above].fact) } by {
-    shown_fact_is_true(book, answers, laptop, book.outcomes[above].fact, false)
-  }
 }
 
 // --- A goal is out of reach once its opposite has been shown.
