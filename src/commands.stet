@@ -39,7 +39,9 @@ pub fn parse(line: Str, book: Rulebook, answers: Answers, step: Step) -> Command
     ["answers"] => :answers
     ["change", name, _, ..] => {
       check = answered_check(name, book, answers)
-      :change(check, parse_answer(words[2..], book, check))
+      answer = parse_answer(words[2..], book, check)
+      if answers.get(check) == answer { fail Refusal { advice: "That's already your answer." } }
+      :change(check, answer)
     }
     ["change", ..] => fail Refusal { advice: "Type change, the check's name and your new answer." }
     ["undo"] =>

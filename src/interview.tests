@@ -183,6 +183,7 @@ test "undo takes back the latest answer, or a named one" {
 test "a change that can't be made changes nothing" {
   line = each("change", "change wet", "change wet 3", "change boots no", "undo boots", "undo wet x")
   expect after("no,{line}").answers == after("no").answers
+  expect reply_to("no,change wet n") == "That's already your answer.\n"
   expect reply_to("undo") == "There's no answer to take back.\n"
 }
 
@@ -217,7 +218,7 @@ test "any conversation keeps the answers that a plain list does" (seed: u32, mov
       }
       :change(n, word) => {
         _ = interview.reply("change check{n} {word.name}")
-        if given.find_where(entry => entry.0 == "check{n}") is some(at) {
+        if given.find_where(entry => entry.0 == "check{n}" and entry.1 != word) is some(at) {
           given.push((given.remove(at).0, word))
         }
       }
