@@ -89,3 +89,15 @@ test "a damaged file is loaded, or refused with a place in it" (position: u16, n
   text = bytes.utf8_lossy()
   _ = load(text) catch e { expect e.offset <= text.size }
 }
+
+test "a condition keeps its check, its choice and its not" {
+  book = load(
+    "{declarations}strip if screen is not cracked and boots and not memory = 8\notherwise reuse"
+  )
+  conditions = book.facts[book.outcomes[0].fact].rules[0].conditions
+  expect conditions.map(condition => (copy condition.subject, condition.expected)) == [
+    (:check(0, Test { comparison: :equal, value: 1 }), false),
+    (:check(1, Test { comparison: :equal, value: 1 }), true),
+    (:check(2, Test { comparison: :equal, value: 8 }), false),
+  ]
+}

@@ -60,3 +60,10 @@ test "a check's cost and scale have to make sense" {
   expect mistake(`check a 1s "Q" one of x, unknown`)
     == "1:26 `unknown` has another meaning, so it can't be a choice"
 }
+
+test "each symbol is read as its comparison" {
+  [:rule(_, phrases, _)] = parse("a if n = 1 and n < 1 and n <= 1 and n > 1 and n >= 1 and n is 1")
+    else panic("expected one rule")
+  expect phrases.filter_map(phrase => phrase.compared.map(compared => compared.0))
+    == [:equal, :below, :at_most, :above, :at_least, :equal]
+}
