@@ -12,7 +12,7 @@ check liquid 15s "Are there stains or corrosion around the keys or the ports?"
 check year 20s "What year of manufacture is on the label?" from 1990 to 2100
 
 # A time includes getting ready, so the checks that need power take longer than turning it on.
-check powers_on 30s "Does it turn on with a bench charger?"
+check powers_on 30s "Does it turn on with a bench charger? Don't try if it may be swollen."
 check screen 45s "How does the screen look when it's on?" one of good, marked, cracked, blank
 check locked 1m "Does it ask for a firmware password or a company sign-in?"
 check memory_gb 1m30s "How many GB of memory does the setup screen show?" from 0 to 256
