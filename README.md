@@ -103,7 +103,8 @@ src/meaning.stet defines their terms.
 It's also proved that a change or an undo does just that to the one answer and keeps the others, and
 that no typed line touches more than one answer.
 
-These are only tested: reading the rules file and the volunteer's lines, comparing a number with its
-limit, and all that's printed, including the reasons, `why` and the list of what was withdrawn.
-Generated rules test that the answers cited in the reasons are enough for the verdict. That the
-checks are in order of time, and that the rules have no circle, is checked again on every load.
+These are only tested: reading the rules file and the volunteer's lines, comparing an answer with a
+condition's value, the loop that puts each step to the volunteer, and all that's printed, including
+the reasons, `why` and the list of what was withdrawn. Generated rules test that the answers cited in
+the reasons are enough for the verdict. That the checks are in order of time, and that the rules have
+no circle, is checked again on every load.
