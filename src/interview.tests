@@ -1,4 +1,5 @@
 import random
+import scan
 import ./loader
 import ./samples { check_count, random_book }
 
@@ -60,6 +61,17 @@ test "a comparison is exact at its limit" {
 
 test "case, spaces and curly apostrophes don't matter" {
   expect after(" YES ,Can’t  Tell").answers == after("yes,?").answers
+}
+
+test "a word that means something else at the prompt can't be a choice" {
+  word = each("why", "answers", "change", "undo", "help", "quit", "done", "unknown", "unsure")
+  expect loader.load(rules.replace("good,", "{word},")) fails scan.ParseError { line: 7, .. }
+}
+
+test "help lists the commands, and done or quit leaves" {
+  expect reply_to("help") == commands.help
+  expect reply_to("why?") == reply_to("why")
+  expect reply_to("{each("", "yes,", "yes,no,")}{each("done", "quit")}") == "(left)"
 }
 
 test "a line that isn't understood changes nothing" {

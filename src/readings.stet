@@ -6,8 +6,24 @@ const ways_to_say_cant_tell: List<Text> = [
   "?", "can't tell", "cant tell", "don't know", "dont know", "not sure", "unknown", "unsure",
 ]
 
+spec fn spells(scale: Scale, text: Str, reading: Int) -> Bool {
+  match scale {
+    :yes_no => (reading == 1 and (text == "yes" or text == "y"))
+      or (reading == 0 and (text == "no" or text == "n"))
+    :choices(choices) => choices.find(text) is some(at) and at == reading
+    :numbers(low, high) => low <= reading <= high and text.to_int() is some(n) and n == reading
+  }
+}
+
 // `text` is in lower case. Only the whole of it counts, so "no idea" isn't taken for a no.
 pub fn parse(scale: Scale, text: Str) -> Answer? {
+  // Doubt is never read as a finding, and a finding is read only from the text that says it.
+  claim (result == :cant_tell) == ways_to_say_cant_tell.has(text)
+  claim every reading: Int {
+    (result == :reading(reading))
+      == (not ways_to_say_cant_tell.has(text) and spells(scale, text, reading))
+  }
+
   if ways_to_say_cant_tell.has(text) { return :cant_tell }
   match scale {
     :yes_no => match text {

@@ -1,9 +1,10 @@
 fn scales() -> List<Scale> { [:yes_no, :choices(["good", "cracked"]), :numbers(-1, 8)] }
 
-test "every check takes can't tell" {
-  for scale in scales() {
-    expect parse(scale, each("?", "can't tell", "not sure")) == :cant_tell
-  }
+// These are written out again, so that one can't be dropped from the program unnoticed.
+test "every check takes each way to say can't tell" {
+  text =
+    each("?", "can't tell", "cant tell", "don't know", "dont know", "not sure", "unknown", "unsure")
+  for scale in scales() { expect parse(scale, text) == :cant_tell }
 }
 
 test "doubt and silence aren't taken for an answer" {
@@ -23,4 +24,12 @@ test "an answer is shown as it was typed" {
     scale = scales()[at]
     expect parse(scale, text).map(answer => show(scale, answer)) == text
   }
+}
+
+test "a refusal says what may be typed" {
+  expect scales().map(scale => describe(scale)) == [
+    "yes or no, or ? if you can't tell",
+    "one of good, cracked, or ? if you can't tell",
+    "a whole number from -1 to 8, or ? if you can't tell",
+  ]
 }
