@@ -42,6 +42,17 @@ test "the quickest check is asked first, whatever the order in the file" {
   expect after("no,yes,good").prompt() == "memory [1 to 64, or ?]> "
 }
 
+test "of two checks that take as long, the one written first is asked first" {
+  (first, second) = each(("a", "bb"), ("bb", "a"), ("b", "aa"), ("aa", "b"))
+  text = """
+    outcome strip "Strip it."
+    check {first} 60s "First?"
+    check {second} 1m "Second?"
+    strip if {second} and {first}
+    """
+  expect after("", text).prompt() == "{first} [yes/no/?]> "
+}
+
 test "nothing is asked for a rule that has failed, or for an outcome that has lost" {
   expect after("no,no,good").step() == :verdict(2)
   expect after("yes,no").step() == :verdict(0)
