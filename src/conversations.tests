@@ -3,7 +3,7 @@
 import random
 import ./interview { Interview }
 import ./loader
-import ./model { Check, Rules, Sheet, cant_tell }
+import ./model { Check, Condition, Rule, Rules, Sheet, Truth, cant_tell }
 import ./rule_files { RulesFile, pick, random_file }
 
 type Move = answer | change(name: Text) | undo(name: Text) | why | answers | refused
@@ -111,5 +111,128 @@ test "the questions and the verdict are the ones that the file's text calls for"
     } else {
       expect turn.step() is none
     }
+  }
+}
+
+// --- The reasons
+
+table status(truth: Truth) -> Str {
+  :yes     => "holds"
+  :no      => "is ruled out"
+  :unknown => "is undecided"
+}
+
+// Returns the true line about one of a rule's conditions.
+fn ground_line(rules: Rules, sheet: Sheet, rule: Rule, condition: Condition) -> Text {
+  link = if rules.condition_truth(sheet, condition) == :yes { "and" } else { "but" }
+  found = if condition.need is :fact(_) {
+    "{condition.name} {status(rules.fact_truth(sheet, condition.name))}"
+  } else if sheet.get(condition.name) is some(answer) {
+    if answer == cant_tell { "you couldn't tell" } else { "you answered {answer}" }
+  } else {
+    "it wasn't checked"
+  }
+
+  "    Line {rule.line} needs {condition.text}, {link} {found}."
+}
+
+// Checks one fact's heading and the lines under it, and returns the conditions that they cite.
+fn check_reason(rules: Rules, sheet: Sheet, fact: Str, printed: [Str]) -> List<Condition> {
+  truth = rules.fact_truth(sheet, fact)
+  var cited = List<Condition>(), expected: List<Text> = ["  {fact} {status(truth)}."]
+  if truth == :yes {
+    // Any rule that holds will do, with its own note and all of its conditions.
+    holding = rules.rules_for(fact).filter(rule => rules.rule_truth(sheet, rule) == :yes)
+    rule = holding.first_where(each => printed.any(line => line.contains("Line {each.line} ")))
+      else holding[0]
+    if rule.conditions.is_empty() { expected[0] = "  {fact} holds, as no other outcome does." }
+    if rule.note is some(note) { expected[0].add(" {note}") }
+    expected.extend(rule.conditions.map(each => ground_line(rules, sheet, rule, each)))
+    cited.extend(rule.conditions)
+  } else {
+    // A rule that failed needs any one condition that did. An undecided one needs all that are.
+    for rule in rules.rules_for(fact) {
+      rule_truth = rules.rule_truth(sheet, rule)
+      var causes = rule.conditions.filter(each => rules.condition_truth(sheet, each) == rule_truth)
+      if rule_truth == :no {
+        at = causes.find_where(each => printed.has(ground_line(rules, sheet, rule, each))) else 0
+        causes = [copy causes[at]]
+      }
+
+      expected.extend(causes.map(each => ground_line(rules, sheet, rule, each)))
+      cited.extend(causes)
+    }
+  }
+
+  expect printed.join("\n") == expected.join("\n")
+  cited
+}
+
+// Checks that an ending's reasons are true, and explain just these outcomes and the facts that they
+// cite, once each. Returns the answers that they cite.
+fn check_reasons(rules: Rules, sheet: Sheet, ending: Str, outcomes: [Text]) -> Sheet {
+  reasons = ending.cut_text("\n\nReasons:\n").1 else panic("there are no reasons in {ending}")
+  var blocks = List<List<Str>>()
+  for line in reasons.trim_end().lines() {
+    if not line.starts_with("    ") { blocks.push([]) }
+    blocks[blocks.size - 1].push(line)
+  }
+
+  var explained = List<Text>(), mentioned = Set.of(outcomes), cited = Sheet()
+  for block in blocks {
+    fact = block[0].trim().cut(' ').0
+    explained.push(fact)
+    for condition in check_reason(rules, sheet, fact, block) {
+      if condition.need is :fact(_) { mentioned.add(condition.name) }
+      if sheet.get(condition.name) is some(answer) { cited[condition.name] = answer }
+    }
+  }
+
+  expect explained.sorted() == mentioned.keys().sorted()
+  cited
+}
+
+test "the reasons that are printed are true, and are enough for the verdict" (seed: u32) {
+  talk = converse(seed)
+  rules = talk.file.meaning
+  for turn in talk.turns {
+    ending = turn.step() else continue
+    verdict = rules.verdict(turn.after) else continue
+    at = rules.outcomes.find(verdict) else panic("a verdict is an outcome")
+    cited = check_reasons(rules, turn.after, ending, rules.outcomes[..at + 1])
+    expect rules.verdict(cited) == verdict
+    expect ending.contains(" it.\n\nReasons:\n  {verdict} holds")
+  }
+}
+
+test "with no verdict, it truly says what's still possible and what's in the way" (seed: u32) {
+  talk = converse(seed)
+  rules = talk.file.meaning
+  for turn in talk.turns {
+    sheet = turn.after
+    ending = turn.step() else continue
+    if rules.next_check(sheet) is not none or rules.verdict(sheet) is not none { continue }
+
+    var possible = List<Text>(), explained = List<Text>()
+    for at, outcome in rules.outcomes {
+      above = rules.outcomes[..at]
+      if above.all(each => rules.needed_by_fact(sheet, each, false) is not none) {
+        explained.push(outcome)
+      }
+
+      is_beaten = above.any(each => rules.fact_truth(sheet, each) == :yes)
+      if not is_beaten and rules.fact_truth(sheet, outcome) != :no { possible.push(outcome) }
+    }
+
+    cited = check_reasons(rules, sheet, ending, explained)
+    unknown = cited.keys().filter(name => cited[name] == cant_tell)
+    expect unknown.is_empty() == possible.is_empty()
+    summary = if possible.is_empty() {
+      "Every outcome is ruled out."
+    } else {
+      "Still possible: {possible.join(", ")}\nYou couldn't tell: {unknown.join(", ")}"
+    }
+
+    expect ending.cut_text("\n\n").0 == "No verdict: ask a repairer.\n{summary}"
   }
 }

@@ -138,6 +138,28 @@ test "with no verdict, it says what stands in the way" {
     """
 }
 
+test "an outcome below one that holds isn't still possible" {
+  text = rules.replace("not dead and screen is cracked", "not boots")
+  expect reply_to("?,no", text).contains("\nStill possible: strip, repair\n")
+}
+
+test "the note is that of the rule that held" {
+  text = rules
+    .replace("is cracked", `is cracked because "Glass."`)
+    .replace("< 8", `< 8 because "Memory."`)
+  expect reply_to("no,yes,good,4", text).contains("\n  repair holds. Memory.\n    Line 11 needs")
+}
+
+test "a check that wasn't asked for isn't said to have an answer" {
+  text = """
+    outcome strip "Strip it."
+    check wet 5s "Is it wet?"
+    check boots 30s "Does it boot?"
+    strip if wet and not boots
+    """
+  expect reply_to("?", text).ends_with("Line 4 needs not boots, but it wasn't checked.\n\n")
+}
+
 test "a laptop that no rule fits has no verdict" {
   expect reply_to("no,no,good", rules.replace("otherwise reuse", "reuse if boots"))
     .starts_with("\nNo verdict: ask a repairer.\nEvery outcome is ruled out.\n")

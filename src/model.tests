@@ -63,7 +63,7 @@ pub fn Rules.verdict(self, sheet: Sheet) -> Text? {
 }
 
 // The unanswered checks that a goal needs, or none if it's out of reach.
-type Needed = List<Text>?
+pub type Needed = List<Text>?
 
 fn Rules.needed_by_condition(self, sheet: Sheet, condition: Condition, holds: Bool) -> Needed {
   if @condition_truth(sheet, condition) == truth_of(holds) { return [] }
@@ -78,7 +78,7 @@ fn Rules.needed_by_rule(self, sheet: Sheet, rule: Rule, holds: Bool) -> Needed {
   if holds { needed_by_all(parts) } else { needed_by_any(parts) }
 }
 
-fn Rules.needed_by_fact(self, sheet: Sheet, fact: Str, holds: Bool) -> Needed {
+pub fn Rules.needed_by_fact(self, sheet: Sheet, fact: Str, holds: Bool) -> Needed {
   parts = @rules_for(fact).map(rule => @needed_by_rule(sheet, rule, holds))
   if holds { needed_by_any(parts) } else { needed_by_all(parts) }
 }
