@@ -9,7 +9,15 @@ import ./rule_files { RulesFile, pick, random_file }
 type Move = answer | change(name: Text) | undo(name: Text) | why | answers | refused
 
 // A typed line, the model's answers on either side of it, and what the program printed.
-data Turn { line: Text, move: Move, before: Sheet, after: Sheet, reply: Text, prompt: Text }
+data Turn {
+  line: Text,
+  move: Move,
+  before: Sheet,
+  after: Sheet,
+  reply: Text,
+  prompt: Text,
+  listing: Text,  // What `answers` would print next.
+}
 
 data Conversation { file: RulesFile, opening: Text, first_prompt: Text, turns: List<Turn> }
 
@@ -24,7 +32,10 @@ fn converse(seed: u32) -> Conversation {
     (move, words) = random_move(edit rng, file.meaning, edit sheet)
     line = if rng.chance(0.2) { " {words.upper_ascii().replace(" ", "  ")}\t" } else { words }
     reply = interview.reply(line) else panic("`{line}` ended the conversation")
-    turns.push(Turn { line, move, before, after: sheet, reply, prompt: interview.prompt() })
+    prompt = interview.prompt()
+    var aside = copy interview
+    listing = aside.reply("answers") else ""
+    turns.push(Turn { line, move, before, after: sheet, reply, prompt, listing })
   }
 
   Conversation { file, opening, first_prompt, turns }
@@ -234,5 +245,71 @@ test "with no verdict, it truly says what's still possible and what's in the way
     }
 
     expect ending.cut_text("\n\n").0 == "No verdict: ask a repairer.\n{summary}"
+  }
+}
+
+// --- Reviewing and revising answers
+
+// An `otherwise` is left out, since it holds whatever the answers are.
+fn conclusions(rules: Rules, sheet: Sheet) -> List<Text> {
+  var found = Set<Text>()
+  for rule in rules.rules {
+    truth = rules.fact_truth(sheet, rule.fact)
+    if truth == :unknown or rule.conditions.is_empty() { continue }
+    found.add("{rule.fact} {status(truth)}")
+  }
+
+  if rules.verdict(sheet) is some(verdict) { found.add("the verdict is {verdict}") }
+  found.keys()
+}
+
+// Checks that these lines are the title and then the items in any order, or nothing if there's
+// none.
+fn check_section(printed: [Str], title: Str, items: [Text]) {
+  expect printed.first() == if items.is_empty() { none } else { title }
+  listed = printed.last_items(max(printed.size - 1, 0)).map(line => "{line}")
+  expect listed.sorted() == items.map(item => "  {item}").sorted()
+}
+
+test "a change or an undo lists just the conclusions that no longer follow" (seed: u32) {
+  talk = converse(seed)
+  rules = talk.file.meaning
+  for turn in talk.turns {
+    done = match turn.move {
+      :change(name) => "Changed {name} from {turn.before[name]} to {turn.after[name]}."
+      :undo(name) => "Took back {name}, which was {turn.before[name]}."
+      else => continue
+    }
+
+    kept = match turn.before.size {
+      1 => ""
+      2 => " Kept your 1 other answer."
+      else => " Kept your {turn.before.size - 1} other answers."
+    }
+
+    lines = turn.reply.cut_text("\n\n").0.lines()
+    expect lines[0] == done + kept
+
+    standing = conclusions(rules, turn.after)
+    withdrawn = conclusions(rules, turn.before).filter(each => not standing.has(each))
+    check_section(lines[1..], "Withdrawn:", withdrawn)
+  }
+}
+
+test "after every line, answers lists the model's answers and what follows" (seed: u32) {
+  talk = converse(seed)
+  rules = talk.file.meaning
+  for turn in talk.turns {
+    sheet = turn.after
+    if sheet.is_empty() {
+      expect turn.listing == "You haven't answered anything yet.\n"
+      continue
+    }
+
+    lines = turn.listing.lines()
+    expect lines[0] == "Your answers:"
+    expect lines[1..sheet.size + 1].map(line => line.words().list().join(" "))
+      == sheet.map((name, answer) => "{name} {answer} {rules.check_named(name).question}")
+    check_section(lines[sheet.size + 1..], "What follows:", conclusions(rules, sheet))
   }
 }
