@@ -3,13 +3,13 @@
 import random
 import ./interview { Interview }
 import ./loader
-import ./model { Check, Condition, Rule, Rules, Sheet, Truth, cant_tell }
+import ./model { Check, Condition, Needed, Rule, Rules, Sheet, Truth, cant_tell }
 import ./rule_files { RulesFile, pick, random_file }
 
-type Move = answer | change(name: Text) | undo(name: Text) | why | answers | refused
+pub type Move = answer | change(name: Text) | undo(name: Text) | why | answers | refused
 
 // A typed line, the model's answers on either side of it, and what the program printed.
-data Turn {
+pub data Turn {
   line: Text,
   move: Move,
   before: Sheet,
@@ -19,9 +19,9 @@ data Turn {
   listing: Text,  // What `answers` would print next.
 }
 
-data Conversation { file: RulesFile, opening: Text, first_prompt: Text, turns: List<Turn> }
+pub data Conversation { file: RulesFile, opening: Text, first_prompt: Text, turns: List<Turn> }
 
-fn converse(seed: u32) -> Conversation {
+pub fn converse(seed: u32) -> Conversation {
   var rng = random.new(seed), sheet = Sheet(), turns = List<Turn>()
   file = random_file(edit rng)
   var interview = Interview(loader.load(file.text))
@@ -311,5 +311,60 @@ test "after every line, answers lists the model's answers and what follows" (see
     expect lines[1..sheet.size + 1].map(line => line.words().list().join(" "))
       == sheet.map((name, answer) => "{name} {answer} {rules.check_named(name).question}")
     check_section(lines[sheet.size + 1..], "What follows:", conclusions(rules, sheet))
+  }
+}
+
+// --- Why
+
+fn includes(needed: Needed, check: Check) -> Bool {
+  needed is some(names) and names.has(check.name)
+}
+
+// Returns the text of each chain of undecided rules that leads from a goal to the check.
+fn chains(rules: Rules, sheet: Sheet, fact: Str, holds: Bool, check: Check) -> List<Text> {
+  var found = List<Text>()
+  if not includes(rules.needed_by_fact(sheet, fact, holds), check) { return found }
+  for rule in rules.rules_for(fact) {
+    if not includes(rules.needed_by_rule(sheet, rule, holds), check) { continue }
+    aim = if holds { "could show" } else { "has to fail to rule out" }
+    conditions = rule.conditions.map(each => copy each.text).join(" and ")
+    var link = "  Line {rule.line} {aim} {fact}: {fact} if {conditions}\n"
+    if rule.note is some(note) { link.add("    {note}\n") }
+    for condition in rule.conditions {
+      if condition.name == check.name { found.push(link) }
+      :fact(wanted) = condition.need else continue
+      for rest in chains(rules, sheet, condition.name, wanted == holds, check) {
+        found.push(link + rest)
+      }
+    }
+  }
+
+  found
+}
+
+// Returns each true answer to why the check is being asked for.
+fn explanations(rules: Rules, sheet: Sheet, check: Check) -> List<Text> {
+  var found = List<Text>()
+  last = "That needs {check.name}, and no check that still matters is quicker.\n"
+  for at, aim in rules.outcomes {
+    if rules.needed_by_verdict(sheet, aim) is none { continue }
+    for fact in rules.outcomes[..at + 1] {
+      proviso = if fact == aim { "" } else { ", but only if {fact} is ruled out" }
+      for chain in chains(rules, sheet, fact, fact == aim, check) {
+        found.push("The verdict could still be {aim}{proviso}.\n{chain}{last}")
+      }
+    }
+  }
+
+  found
+}
+
+test "why prints a chain of undecided rules from a verdict that's within reach" (seed: u32) {
+  talk = converse(seed)
+  rules = talk.file.meaning
+  for turn in talk.turns {
+    if turn.move != :why { continue }
+    check = rules.next_check(turn.before) else panic("why is only typed at a question")
+    expect explanations(rules, turn.before, check).has(turn.reply)
   }
 }

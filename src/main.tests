@@ -1,5 +1,7 @@
 // These tests run the real main on a simulated machine.
 import server/scenarios { CommandResult, becomes_true, run_command, start_command, write_file }
+import ./conversations
+import ./model { Sheet }
 
 const example: [u8] = embed "../examples/laptops.rules"
 
@@ -56,5 +58,31 @@ test "on a terminal, each question shows before its answer is typed" with scenar
     expect becomes_true(1s, () => process.terminal_output().contains("Verdict: strip"))
     process.type_text("done\n")
     expect process.wait_for_exit(1s) == 0
+  })
+}
+
+test "main prints each prompt and reply of a generated conversation" (seed: u32) with scenarios {
+  talk = conversations.converse(seed)
+  var input = "", expected = talk.opening + talk.first_prompt, sheet = Sheet()
+  for turn in talk.turns {
+    input.add("{turn.line}\n")
+    echo = turn.line.replace("\t", "\u{fffd}")  // A control character isn't echoed.
+    expected.add("{echo}\n{turn.reply}{turn.prompt}")
+    sheet = turn.after
+  }
+
+  // The volunteer leaves by done, or the input just ends.
+  if seed % 2 == 0 {
+    input.add("done\nundo\n")
+    expected.add("done")
+  }
+
+  rules = talk.file.meaning
+  is_early = rules.next_check(sheet) is not none
+  exit_code = if is_early { 3 } else if rules.verdict(sheet) is none { 1 } else { 0 }
+  expected.add(if is_early { "\nStopped before a verdict.\n" } else { "\n" })
+  scenarios.run(main, autostart: false, () => {
+    write_file("rules", talk.file.text)
+    expect run_command("rules", input: input) == CommandResult { exit_code, stdout: expected }
   })
 }

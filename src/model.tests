@@ -73,7 +73,7 @@ fn Rules.needed_by_condition(self, sheet: Sheet, condition: Condition, holds: Bo
   }
 }
 
-fn Rules.needed_by_rule(self, sheet: Sheet, rule: Rule, holds: Bool) -> Needed {
+pub fn Rules.needed_by_rule(self, sheet: Sheet, rule: Rule, holds: Bool) -> Needed {
   parts = rule.conditions.map(condition => @needed_by_condition(sheet, condition, holds))
   if holds { needed_by_all(parts) } else { needed_by_any(parts) }
 }
@@ -83,7 +83,7 @@ pub fn Rules.needed_by_fact(self, sheet: Sheet, fact: Str, holds: Bool) -> Neede
   if holds { needed_by_any(parts) } else { needed_by_all(parts) }
 }
 
-fn Rules.needed_by_verdict(self, sheet: Sheet, outcome: Str) -> Needed {
+pub fn Rules.needed_by_verdict(self, sheet: Sheet, outcome: Str) -> Needed {
   at = try @outcomes.find(outcome)
   needed_by_all(@outcomes[..at + 1].map(each => @needed_by_fact(sheet, each, each == outcome)))
 }
