@@ -27,9 +27,32 @@ pub const help: Str = """
 
   """
 
+pub fn tidy(line: Str) -> Text { unicode.trim(line).lower_ascii().replace("’", "'") }
+
 pub fn parse(line: Str, book: Rulebook, answers: Answers, step: Step) -> Command {
-  text = unicode.trim(line).lower_ascii().replace("’", "'")
-  words = text.words().list()
+  parse_words(tidy(line).words().list(), book, answers, step)
+}
+
+fn parse_words(words: [Str], book: Rulebook, answers: Answers, step: Step) -> Command {
+  // An answer goes to the check that's being asked for, and is the one that the words say.
+  claim if succeeds and result is :answer(check, answer) {
+    step == :ask(check) and parse_answer(words, book, check) == answer
+  }
+
+  // Only `change` and `undo` reach an answer on record, and only the one that they name.
+  claim if succeeds and result is :change(check, answer) {
+    words is ["change", name, ..]
+      and is_answered_as(name, check, book, answers)
+      and parse_answer(words[2..], book, check) == answer
+  }
+
+  claim if succeeds and result is :undo(check) {
+    (words is ["undo"] and answers.keys().last() == check)
+      or (words is ["undo", name] and is_answered_as(name, check, book, answers))
+  }
+
+  claim if succeeds and result is :why(check) { step == :ask(check) }
+
   match words {
     ["why"] | ["why?"] => {
       :ask(check) = step
@@ -64,6 +87,10 @@ fn parse_answer(words: [Str], book: Rulebook, check: Size) -> Answer {
   scale = book.checks[check].scale
   readings.parse(scale, words.join(" "))
     else fail Refusal { advice: "The answer has to be {readings.describe(scale)}." }
+}
+
+spec fn is_answered_as(name: Str, check: Size, book: Rulebook, answers: Answers) -> Bool {
+  check < book.checks.size and book.checks[check].name == name and answers.has(check)
 }
 
 fn answered_check(name: Str, book: Rulebook, answers: Answers) -> Size {

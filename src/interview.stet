@@ -32,6 +32,23 @@ pub fn Interview.reply(edit self, line: Str) -> Text? {
     a == b or @answers.get(a) == (old @answers).get(a) or @answers.get(b) == (old @answers).get(b)
   }
 
+  // A line does just what its command says, and one that's refused changes nothing.
+  spec was = old self
+  claim identical(@book, was.book)
+  claim if commands.parse(line, was.book, was.answers, was.step()) returns command {
+    is_applied(command, was.answers, @answers)
+  } else {
+    identical(@answers, was.answers)
+  }
+
+  // An answer on record is never lost or overwritten, unless the line says to change or undo one.
+  claim every check, answer in was.answers {
+    @answers.get(check) == answer or commands.tidy(line).word_list() is ["change" | "undo", ..]
+  }
+
+  // No answer appears but to the question that was waiting.
+  claim every check, _ in @answers { was.answers.has(check) or was.step() == :ask(check) }
+
   step = @step()
   command = commands.parse(line, @book, @answers, step) catch refusal {
     return "{refusal.advice}\n"
@@ -54,28 +71,46 @@ pub fn Interview.reply(edit self, line: Str) -> Text? {
   }
 }
 
-fn Interview.apply(edit self, command: Command) {
-  // The check that the command names gets its new answer or loses its old one, and the rest stay.
-  claim every check: Size {
+// The check that the command names gets its new answer or loses its old one, and the rest stay.
+spec fn is_applied(command: Command, before: Answers, after: Answers) -> Bool {
+  (every check: Size {
     match command {
       :answer(named, answer) | :change(named, answer) if named == check =>
-        @answers.get(check) == answer
-      :undo(named) if named == check => not @answers.has(check)
-      else => @answers.get(check) == (old @answers).get(check)
+        after.get(check) == answer
+      :undo(named) if named == check => not after.has(check)
+      else => after.get(check) == before.get(check)
     }
-  }
+  })
+    and match command {
+      // The order decides what a later `undo` takes back.
+      :answer(named, _) | :change(named, _) =>
+        after.keys() == before.keys().filter(check => check != named) + [named]
+      :undo(named) => after.keys() == before.keys().filter(check => check != named)
+      :why(_) | :answers | :help | :quit => identical(after, before)
+    }
+}
+
+fn Interview.apply(edit self, command: Command) {
+  claim is_applied(command, old @answers, @answers)
 
   match command {
     :answer(check, answer) | :change(check, answer) => {
       @take_back(check)  // A changed answer becomes the latest.
+      spec rest = @answers
+      prove not rest.has(check)
       @answers[check] = answer
+      prove @answers.keys() == rest.keys() + [check]
     }
     :undo(check) => @take_back(check)
     :why(_) | :answers | :help | :quit => {}
   }
 }
 
-fn Interview.take_back(edit self, check: Size) { @answers.retain((each, _) => each != check) }
+fn Interview.take_back(edit self, check: Size) {
+  claim @answers.keys() == (old @answers).keys().filter(each => each != check)
+
+  @answers.retain((each, _) => each != check)
+}
 
 fn Interview.describe_step(self) -> Text {
   match @step() {
