@@ -1,8 +1,8 @@
-// What a rulebook means, for the claims in reasoning.stet. None of this is built into the program.
+// What a rulebook means, for the claims of other modules. None of this is built into the program.
 //
 // `user` is the position of the fact whose rule this is. A rulebook's rules only use earlier facts,
 // and repeating that here shows that the recursion ends.
-import ./reasoning { Answers }
+import ./reasoning { Answers, Status }
 import ./rulebook { Condition, Rule, Rulebook }
 
 part proofs/meaning
@@ -98,6 +98,11 @@ pub spec fn shows_fact(
   } else {
     every rule in book.facts[fact].rules { shows_rule(book, answers, when, fact, rule, false) }
   }
+}
+
+pub spec fn has_status(book: Rulebook, answers: Answers, fact: Int, status: Status) -> Bool {
+  (status == :holding) == shows_fact(book, answers, :already, fact, true)
+    and (status == :failed) == shows_fact(book, answers, :already, fact, false)
 }
 
 pub spec fn shows_verdict(book: Rulebook, answers: Answers, when: When, outcome: Int) -> Bool {

@@ -78,10 +78,6 @@ pub table Status | phrase: Str {
   undecided      | "is undecided"
 }
 
-pub fn Ways.status(self) -> Status {
-  if @to_hold == :reached { :holding } else if @to_fail == :reached { :failed } else { :undecided }
-}
-
 // What follows from some answers. Findings borrow the answers, and so can't outlast a change.
 pub type Findings {
   pub readonly book: read Rulebook,
@@ -104,8 +100,11 @@ spec fn is_fact_way(book: Rulebook, answers: Answers, fact: Int, holds: Bool, wa
     })
 }
 
+pub spec fn Findings.is_complete(self) -> Bool { @facts.size == @book.facts.size }
+
 pub fn work_out(book: Rulebook, answers: Answers) -> Findings {
   claim identical(result.book, book) and identical(result.answers, answers)
+  claim result.is_complete()
 
   var findings = Findings { book, answers, facts: [] }
   for fact in book.facts {
@@ -114,6 +113,20 @@ pub fn work_out(book: Rulebook, answers: Answers) -> Findings {
   }
 
   findings
+}
+
+pub fn Findings.status(self, fact: Size) -> Status {
+  claim meaning.has_status(@book, @answers, fact, result)
+
+  proof meaning.fact_is_settled(@book, @answers, fact, true)
+  ways = @facts[fact]
+  if ways.to_hold == :reached {
+    :holding
+  } else if ways.to_fail == :reached {
+    :failed
+  } else {
+    :undecided
+  }
 }
 
 // The way to show that a condition is met, or if `holds` is false, that it isn't.

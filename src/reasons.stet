@@ -1,4 +1,5 @@
 // Explains how an interview ended, from the outcomes back to the answers.
+import ./meaning { has_status, shows_condition, shows_rule }
 import ./readings
 import ./reasoning { Answers, Findings, Status }
 import ./rulebook { Condition, Rule, Rulebook }
@@ -7,6 +8,61 @@ import ./rulebook { Condition, Rule, Rulebook }
 data Ground { line: Int, condition: Condition, is_met: Bool }
 
 data Reason { fact: Size, status: Status, note: Text?, grounds: List<Ground> }
+
+// The ground is one of the rule's conditions, and says truly whether the answers meet it.
+spec fn is_ground_of(
+  book: Rulebook,
+  answers: Answers,
+  fact: Int,
+  rule: Rule,
+  ground: Ground,
+) -> Bool {
+  ground.line == rule.line
+    and rule.conditions.has(ground.condition)
+    and ground.is_met == shows_condition(book, answers, :already, fact, ground.condition, true)
+}
+
+// The rule holds, and the reason has its note and all of its conditions, and no other rule's.
+spec fn rests_on(book: Rulebook, answers: Answers, reason: Reason, rule: Rule) -> Bool {
+  shows_rule(book, answers, :already, reason.fact, rule, true)
+    and reason.note == rule.note
+    and reason.grounds.size == rule.conditions.size
+    and every at, ground in reason.grounds {
+      ground.is_met and ground.line == rule.line and ground.condition == rule.conditions[at]
+    }
+}
+
+// If the rule has failed, the grounds name a condition that made it fail.
+spec fn names_failure(
+  book: Rulebook,
+  answers: Answers,
+  fact: Int,
+  rule: Rule,
+  grounds: [Ground],
+) -> Bool {
+  not shows_rule(book, answers, :already, fact, rule, false) or any ground in grounds {
+    is_ground_of(book, answers, fact, rule, ground)
+      and shows_condition(book, answers, :already, fact, ground.condition, false)
+  }
+}
+
+spec fn is_true_reason(book: Rulebook, answers: Answers, reason: Reason) -> Bool {
+  if reason.fact >= book.facts.size { return false }
+  rules = book.facts[reason.fact].rules
+  has_status(book, answers, reason.fact, reason.status)
+    and if reason.status == :holding {
+      any rule in rules { rests_on(book, answers, reason, rule) }
+    } else {
+      reason.note is none
+        and (every ground in reason.grounds {
+          not ground.is_met
+            and any rule in rules { is_ground_of(book, answers, reason.fact, rule, ground) }
+        })
+        and every rule in rules {
+          names_failure(book, answers, reason.fact, rule, reason.grounds)
+        }
+    }
+}
 
 pub fn verdict(book: Rulebook, answers: Answers, winner: Size) -> Text {
   outcome = book.outcomes[winner]
@@ -23,8 +79,8 @@ pub fn no_verdict(book: Rulebook, answers: Answers) -> Text {
   // An outcome that can't be ruled out stands in the way of those below it, so they need no
   // reasons.
   reasons = gather(up_to(outcomes, fact => findings.facts[fact].to_fail == :blocked), findings)
-  possible = up_to(outcomes, fact => findings.facts[fact].status() == :holding)
-    .filter(fact => findings.facts[fact].status() != :failed)
+  possible = up_to(outcomes, fact => findings.status(fact) == :holding)
+    .filter(fact => findings.status(fact) != :failed)
     .map(fact => copy book.facts[fact].name)
 
   var text = "No verdict: ask a repairer.\n"
@@ -47,6 +103,9 @@ fn up_to(facts: [Size], is_last: fn(Size) -> Bool) -> List<Size> {
 
 // Returns a reason for each root and for each fact that a reason mentions, just once each.
 fn gather(roots: [Size], findings: Findings) -> List<Reason> {
+  proved require findings.is_complete()
+  claim every reason in result { is_true_reason(findings.book, findings.answers, reason) }
+
   var reasons = List<Reason>(), pending = roots.reversed(), seen = Set<Size>()
   while pending.pop() is some(fact) {
     if seen.has(fact) { continue }
@@ -64,21 +123,61 @@ fn gather(roots: [Size], findings: Findings) -> List<Reason> {
 
 // One rule is enough to show that a fact holds. Otherwise each of its rules needs explaining.
 fn reason_for(fact: Size, findings: Findings) -> Reason {
+  proved require findings.is_complete()
+  claim result.fact == fact and is_true_reason(findings.book, findings.answers, result)
+
   rules = findings.book.facts[fact].rules
-  status = findings.facts[fact].status()
+  proof meaning.later_facts_are_unused(findings.book, findings.answers, fact)
+  status = findings.status(fact)
   if rules.first_where(rule => findings.rule_way(rule, true) == :reached) is some(rule) {
     grounds = rule.conditions.map(condition => Ground { line: rule.line, condition, is_met: true })
+    prove rests_on(
+      findings.book,
+      findings.answers,
+      Reason { fact, status, note: rule.note, grounds },
+      rule,
+    )
     return Reason { fact, status, note: rule.note, grounds }
   }
 
-  Reason { fact, status, note: none, grounds: rules.flat_map(rule => obstacles(rule, findings)) }
+  prove status != :holding
+  grounds = rules.flat_map(rule => obstacles(rule, findings))
+  prove every rule in rules {
+    names_failure(findings.book, findings.answers, findings.facts.size, rule, grounds)
+  }
+
+  prove every rule in rules {
+    names_failure(findings.book, findings.answers, fact, rule, grounds)
+  }
+
+  Reason { fact, status, note: none, grounds }
 }
 
 // Returns a condition that made the rule fail, or else all those that are undecided.
 fn obstacles(rule: Rule, findings: Findings) -> List<Ground> {
+  spec user = findings.facts.size
+  claim every ground in result {
+    not ground.is_met and is_ground_of(findings.book, findings.answers, user, rule, ground)
+  }
+
+  claim names_failure(findings.book, findings.answers, user, rule, result)
+
+  prove every each in rule.conditions {
+    not (shows_condition(findings.book, findings.answers, :already, user, each, true)
+      and shows_condition(findings.book, findings.answers, :already, user, each, false))
+  } by {
+    meaning.condition_is_one_way(findings.book, findings.answers, user, each)
+  }
+
   unmet = rule.conditions
     .filter(condition => findings.condition_way(condition, true) != :reached)
     .map(condition => Ground { line: rule.line, condition, is_met: false })
+  prove every each in rule.conditions {
+    if shows_condition(findings.book, findings.answers, :already, user, each, false) {
+      any ground in unmet { ground.condition == each }
+    }
+  }
+
   failed = unmet.first_where(each => findings.condition_way(each.condition, false) == :reached)
   if failed is some(ground) { [ground] } else { unmet }
 }
@@ -95,6 +194,8 @@ fn cited_checks(reasons: [Reason]) -> List<Size> {
 }
 
 fn render(reasons: [Reason], findings: Findings) -> Text {
+  proved require every reason in reasons { is_true_reason(findings.book, findings.answers, reason) }
+
   var text = "Reasons:\n"
   for reason in reasons {
     text.add("  {findings.book.facts[reason.fact].name} {reason.status.phrase}")
@@ -111,9 +212,19 @@ fn render(reasons: [Reason], findings: Findings) -> Text {
 }
 
 fn evidence(condition: Condition, findings: Findings) -> Text {
+  // The volunteer is never said to have answered what they weren't asked, or couldn't tell.
+  claim if condition.subject is :check(check, _) {
+    match findings.answers.get(check) {
+      none => result == "it wasn't checked"
+      some(:cant_tell) => result == "you couldn't tell"
+      some(answer) =>
+        result == "you answered {readings.show(findings.book.checks[check].scale, answer)}"
+    }
+  }
+
   book = findings.book
   match condition.subject {
-    :fact(fact) => "{book.facts[fact].name} {findings.facts[fact].status().phrase}"
+    :fact(fact) => "{book.facts[fact].name} {findings.status(fact).phrase}"
     :check(check, _) => match findings.answers.get(check) {
       none => "it wasn't checked"
       some(:cant_tell) => "you couldn't tell"

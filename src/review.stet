@@ -7,11 +7,11 @@ import ./rulebook { Rulebook }
 // Returns a phrase for each fact that the answers decide, and for the verdict.
 fn conclusions(book: Rulebook, answers: Answers) -> List<Text> {
   var found = List<Text>()
-  for at, ways in reasoning.work_out(book, answers).facts {
-    fact = book.facts[at]
+  findings = reasoning.work_out(book, answers)
+  for at, fact in book.facts {
     is_otherwise = fact.rules.any(rule => rule.conditions.is_empty())
-    if ways.status() == :undecided or is_otherwise { continue }
-    found.push("{fact.name} {ways.status().phrase}")
+    if findings.status(at) == :undecided or is_otherwise { continue }
+    found.push("{fact.name} {findings.status(at).phrase}")
   }
 
   if reasoning.next_step(book, answers) is :verdict(winner) {

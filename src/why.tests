@@ -11,7 +11,7 @@ test "every question has a chain of undecided rules from an outcome to it" (seed
     expect book.outcomes.any(outcome => outcome.fact == links[0].goal.fact)
     for at, link in links {
       expect book.facts[link.goal.fact].rules.has(link.rule)
-      expect findings.facts[link.goal.fact].status() == :undecided
+      expect findings.status(link.goal.fact) == :undecided
       expect findings.rule_way(link.rule, false) != :reached
       expect link.rule.conditions.any(condition => match condition.subject {
         :fact(fact) => at + 1 < links.size and fact == links[at + 1].goal.fact

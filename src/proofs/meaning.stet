@@ -119,3 +119,81 @@ pub proof fn fact_is_settled(book: Rulebook, answers: Answers, fact: Int, holds:
     }
   }
 }
+
+// --- A rule only uses the facts before its own, so the later ones make no difference to it.
+
+pub proof fn later_facts_are_unused(book: Rulebook, answers: Answers, fact: Int) {
+  require 0 <= fact < book.facts.size
+  claim every rule in book.facts[fact].rules {
+    every each in rule.conditions {
+      every holds: Bool {
+        shows_condition(book, answers, :already, fact, each, holds)
+          == shows_condition(book, answers, :already, book.facts.size, each, holds)
+      }
+    }
+  }
+
+  claim every rule in book.facts[fact].rules {
+    every holds: Bool {
+      shows_rule(book, answers, :already, fact, rule, holds)
+        == shows_rule(book, answers, :already, book.facts.size, rule, holds)
+    }
+  }
+}
+
+// --- What's already shown is within reach, so a goal and its opposite are never both shown.
+
+proof fn shown_condition_is_in_reach(
+  book: Rulebook,
+  answers: Answers,
+  user: Int,
+  condition: Condition,
+  holds: Bool,
+) {
+  claim if shows_condition(book, answers, :already, user, condition, holds) {
+    shows_condition(book, answers, :at_best, user, condition, holds)
+  }
+
+  decreases (max(user, 0), 0)
+
+  if condition.subject is :fact(fact) and fact < user {
+    shown_fact_is_in_reach(book, answers, fact, holds == condition.expected)
+  }
+}
+
+proof fn shown_fact_is_in_reach(book: Rulebook, answers: Answers, fact: Int, holds: Bool) {
+  claim if shows_fact(book, answers, :already, fact, holds) {
+    shows_fact(book, answers, :at_best, fact, holds)
+  }
+
+  decreases (max(fact, 0), 1)
+
+  if 0 <= fact < book.facts.size {
+    prove every rule in book.facts[fact].rules {
+      if shows_rule(book, answers, :already, fact, rule, holds) {
+        shows_rule(book, answers, :at_best, fact, rule, holds)
+      }
+    } by {
+      prove every each in rule.conditions {
+        if shows_condition(book, answers, :already, fact, each, holds) {
+          shows_condition(book, answers, :at_best, fact, each, holds)
+        }
+      } by {
+        shown_condition_is_in_reach(book, answers, fact, each, holds)
+      }
+    }
+  }
+}
+
+pub proof fn condition_is_one_way(
+  book: Rulebook,
+  answers: Answers,
+  user: Int,
+  condition: Condition,
+) {
+  claim not (shows_condition(book, answers, :already, user, condition, true)
+    and shows_condition(book, answers, :already, user, condition, false))
+
+  shown_condition_is_in_reach(book, answers, user, condition, true)
+  condition_is_settled(book, answers, user, condition, true)
+}
