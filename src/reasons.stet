@@ -1,8 +1,10 @@
 // Explains how an interview ended, from the outcomes back to the answers.
-import ./meaning { has_status, shows_condition, shows_rule }
+import ./meaning { has_status, shows_condition, shows_fact, shows_rule, shows_verdict }
 import ./readings
 import ./reasoning { Answers, Findings, Status }
 import ./rulebook { Condition, Rule, Rulebook }
+
+part proofs/reasons
 
 // A condition that helps to explain a fact's status, and the line of its rule.
 data Ground { line: Int, condition: Condition, is_met: Bool }
@@ -64,12 +66,58 @@ spec fn is_true_reason(book: Rulebook, answers: Answers, reason: Reason) -> Bool
     }
 }
 
+spec fn explains(reasons: [Reason], fact: Int) -> Bool {
+  any reason in reasons { reason.fact == fact }
+}
+
+// Each fact that a reason cites has a reason of its own.
+spec fn is_closed(reasons: [Reason]) -> Bool {
+  every reason in reasons {
+    every ground in reason.grounds {
+      if ground.condition.subject is :fact(inner) { explains(reasons, inner) }
+    }
+  }
+}
+
+// `other` has each finding that the reasons cite, and may say anything at all of the other checks.
+spec fn keeps_cited(reasons: [Reason], answers: Answers, other: Answers) -> Bool {
+  every reason in reasons {
+    every ground in reason.grounds {
+      if ground.condition.subject is :check(check, _) and answers.get(check) is some(:reading(_)) {
+        other.get(check) == answers.get(check)
+      }
+    }
+  }
+}
+
 pub fn verdict(book: Rulebook, answers: Answers, winner: Size) -> Text {
+  proved require shows_verdict(book, answers, :already, winner)
+
   outcome = book.outcomes[winner]
-  roots = [outcome.fact] + book.outcomes[..winner].map(above => above.fact)
   findings = reasoning.work_out(book, answers)
-  text = render(gather(roots, findings), findings)
+  text = render(verdict_reasons(winner, findings), findings)
   "Verdict: {book.facts[outcome.fact].name}\n{outcome.advice}\n\n{text}"
+}
+
+// Returns why the winner holds, and then why each outcome above it doesn't.
+fn verdict_reasons(winner: Size, findings: Findings) -> List<Reason> {
+  spec book = findings.book
+  spec answers = findings.answers
+  proved require findings.is_complete() and shows_verdict(book, answers, :already, winner)
+  claim every reason in result { is_true_reason(book, answers, reason) }
+
+  // The answers that the reasons cite are enough for the verdict.
+  claim every other: Answers {
+    if keeps_cited(result, answers, other) { shows_verdict(book, other, :already, winner) }
+  } by {
+    verdict_carries_over(book, answers, other, result, winner)
+  }
+
+  outcomes = findings.book.outcomes
+  roots = [outcomes[winner].fact] + outcomes[..winner].map(above => above.fact)
+  prove every at in 0..winner { roots[at + 1] == outcomes[at].fact }
+  prove roots[0] == outcomes[winner].fact
+  gather(roots, findings)
 }
 
 pub fn no_verdict(book: Rulebook, answers: Answers) -> Text {
@@ -105,13 +153,28 @@ fn up_to(facts: [Size], is_last: fn(Size) -> Bool) -> List<Size> {
 fn gather(roots: [Size], findings: Findings) -> List<Reason> {
   proved require findings.is_complete()
   claim every reason in result { is_true_reason(findings.book, findings.answers, reason) }
+  claim is_closed(result) and every root in roots { explains(result, root) }
 
   var reasons = List<Reason>(), pending = roots.reversed(), seen = Set<Size>()
   while pending.pop() is some(fact) {
+    invariant every each in seen { explains(reasons, each) }
+    invariant every root in roots { seen.has(root) or pending.has(root) }
+    invariant every reason in reasons {
+      every ground in reason.grounds {
+        if ground.condition.subject is :fact(inner) { seen.has(inner) or pending.has(inner) }
+      }
+    }
+
     if seen.has(fact) { continue }
     seen.add(fact)
     reason = reason_for(fact, findings)
-    for ground in reverse reason.grounds {
+    spec waiting = pending
+    for at, ground in reverse reason.grounds {
+      invariant every each in waiting { pending.has(each) }
+      invariant every done in reason.grounds[at..] {
+        if done.condition.subject is :fact(inner) { pending.has(inner) }
+      }
+
       if ground.condition.subject is :fact(inner) { pending.push(inner) }
     }
 

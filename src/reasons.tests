@@ -6,8 +6,7 @@ test "the answers that the reasons cite are enough for the verdict" (seed: u32) 
   book = random_book(edit rng)
   for answers in all_answers() {
     :verdict(winner) = reasoning.next_step(book, answers) else continue
-    roots = book.outcomes[..winner + 1].map(outcome => outcome.fact)
-    cited = cited_checks(gather(roots, reasoning.work_out(book, answers)))
+    cited = cited_checks(verdict_reasons(winner, reasoning.work_out(book, answers)))
     expect cited.all(check => answers.get(check) is some(:reading(_)))
 
     var fewer = copy answers
