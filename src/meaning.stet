@@ -113,6 +113,15 @@ pub spec fn shows_verdict(book: Rulebook, answers: Answers, when: When, outcome:
     }
 }
 
+// The outcome isn't ruled out, and none above it holds.
+pub spec fn is_left_open(book: Rulebook, answers: Answers, outcome: Int) -> Bool {
+  0 <= outcome < book.outcomes.size
+    and not shows_fact(book, answers, :already, book.outcomes[outcome].fact, false)
+    and every above in 0..outcome {
+      not shows_fact(book, answers, :already, book.outcomes[above].fact, true)
+    }
+}
+
 // --- Which checks still matter
 
 // The answers don't show the goal or its opposite, and the unanswered checks could show the goal.

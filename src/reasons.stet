@@ -127,9 +127,7 @@ pub fn no_verdict(book: Rulebook, answers: Answers) -> Text {
   // An outcome that can't be ruled out stands in the way of those below it, so they need no
   // reasons.
   reasons = gather(up_to(outcomes, fact => findings.facts[fact].to_fail == :blocked), findings)
-  possible = up_to(outcomes, fact => findings.status(fact) == :holding)
-    .filter(fact => findings.status(fact) != :failed)
-    .map(fact => copy book.facts[fact].name)
+  possible = still_possible(findings).map(fact => copy book.facts[fact].name)
 
   var text = "No verdict: ask a repairer.\n"
   if possible.is_empty() {
@@ -141,6 +139,33 @@ pub fn no_verdict(book: Rulebook, answers: Answers) -> Text {
   }
 
   "{text}\n{render(reasons, findings)}"
+}
+
+// Returns the facts of the outcomes that the answers leave open.
+fn still_possible(findings: Findings) -> List<Size> {
+  spec book = findings.book
+  spec answers = findings.answers
+  proved require findings.is_complete()
+  claim every fact: Size {
+    result.has(fact) == any at, outcome in book.outcomes {
+      outcome.fact == fact and meaning.is_left_open(book, answers, at)
+    }
+  }
+
+  // Whatever the unknown checks would show, the laptop's right outcome is never left out.
+  claim every laptop: List<Int> {
+    every at, outcome in book.outcomes {
+      if meaning.could_be(laptop, answers) and meaning.is_right_for(book, laptop, at) {
+        result.has(outcome.fact)
+      }
+    }
+  } by {
+    meaning.right_outcome_is_left_open(book, answers, laptop)
+  }
+
+  outcomes = findings.book.outcomes.map(outcome => outcome.fact)
+  up_to(outcomes, fact => findings.status(fact) == :holding)
+    .filter(fact => findings.status(fact) != :failed)
 }
 
 // Returns the facts up to and including the first that `is_last`, or all of them.

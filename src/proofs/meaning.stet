@@ -66,6 +66,24 @@ pub proof fn shown_verdict_is_right(book: Rulebook, answers: Answers, laptop: [I
   shown_fact_is_true(book, answers, laptop, book.outcomes[outcome].fact, true)
 }
 
+pub proof fn right_outcome_is_left_open(book: Rulebook, answers: Answers, laptop: [Int]) {
+  claim every at in 0..book.outcomes.size {
+    if could_be(laptop, answers) and is_right_for(book, laptop, at) {
+      is_left_open(book, answers, at)
+    }
+  }
+
+  prove every outcome in book.outcomes {
+    every holds: Bool {
+      if could_be(laptop, answers) and shows_fact(book, answers, :already, outcome.fact, holds) {
+        is_true(book, laptop, outcome.fact) == holds
+      }
+    }
+  } by {
+    shown_fact_is_true(book, answers, laptop, outcome.fact, holds)
+  }
+}
+
 // --- A goal is out of reach once its opposite has been shown.
 
 proof fn condition_is_settled(
