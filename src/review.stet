@@ -1,24 +1,61 @@
 // Tells the volunteer what their answers have shown, and what a change of answer withdraws.
 import unicode
+import ./meaning { shows_fact, shows_verdict }
 import ./readings
-import ./reasoning { Answers }
+import ./reasoning { Answers, Status }
 import ./rulebook { Rulebook }
 
-// Returns a phrase for each fact that the answers decide, and for the verdict.
-fn conclusions(book: Rulebook, answers: Answers) -> List<Text> {
-  var found = List<Text>()
+type Conclusion = fact(Size, Status) | verdict(outcome: Size)
+
+spec fn follows(book: Rulebook, answers: Answers, conclusion: Conclusion) -> Bool {
+  match conclusion {
+    :fact(fact, status) =>
+      status != :undecided and shows_fact(book, answers, :already, fact, status == :holding)
+    :verdict(outcome) => shows_verdict(book, answers, :already, outcome)
+  }
+}
+
+// An `otherwise` holds whatever the answers are, so it isn't worth listing.
+spec fn is_given(book: Rulebook, conclusion: Conclusion) -> Bool {
+  conclusion is :fact(fact, _)
+    and fact < book.facts.size
+    and any rule in book.facts[fact].rules { rule.conditions.is_empty() }
+}
+
+// Returns each fact that the answers decide, and the verdict.
+fn conclusions(book: Rulebook, answers: Answers) -> List<Conclusion> {
+  claim every each: Conclusion {
+    result.has(each) == (follows(book, answers, each) and not is_given(book, each))
+  }
+
+  var found = List<Conclusion>()
   findings = reasoning.work_out(book, answers)
   for at, fact in book.facts {
+    invariant every each: Conclusion {
+      found.has(each)
+        == (each is :fact(done, _)
+          and done < at
+          and follows(book, answers, each)
+          and not is_given(book, each))
+    }
+
+    status = findings.status(at)
     is_otherwise = fact.rules.any(rule => rule.conditions.is_empty())
-    if findings.status(at) == :undecided or is_otherwise { continue }
-    found.push("{fact.name} {findings.status(at).phrase}")
+    if status != :undecided and not is_otherwise { found.push(:fact(at, status)) }
   }
 
-  if reasoning.next_step(book, answers) is :verdict(winner) {
-    found.push("the verdict is {book.facts[book.outcomes[winner].fact].name}")
-  }
-
+  proof meaning.verdict_is_unique(book, answers)
+  if reasoning.next_step(book, answers) is :verdict(winner) { found.push(:verdict(winner)) }
   found
+}
+
+fn withdrawn(book: Rulebook, before: Answers, after: Answers) -> List<Conclusion> {
+  claim every each: Conclusion {
+    result.has(each) == (follows(book, before, each) and not follows(book, after, each))
+  }
+
+  standing = Set.of(conclusions(book, after))
+  conclusions(book, before).filter(conclusion => not standing.has(conclusion))
 }
 
 pub fn so_far(book: Rulebook, answers: Answers) -> Text {
@@ -28,8 +65,8 @@ pub fn so_far(book: Rulebook, answers: Answers) -> Text {
     ["  {check.name}", readings.show(check.scale, answer), copy check.question]
   })
 
-  found = conclusions(book, answers)
-  "Your answers:\n{unicode.format_table(rows, [])}{section("What follows:", found)}"
+  found = section("What follows:", conclusions(book, answers), book)
+  "Your answers:\n{unicode.format_table(rows, [])}{found}"
 }
 
 // Describes how the answer to one check was changed or taken back.
@@ -46,11 +83,14 @@ pub fn revision(at: Size, book: Rulebook, before: Answers, after: Answers) -> Te
     text.add(" Kept your {(before.size - 1).with_noun("other answer", "other answers")}.")
   }
 
-  standing = Set.of(conclusions(book, after))
-  withdrawn = conclusions(book, before).filter(conclusion => not standing.has(conclusion))
-  "{text}\n{section("Withdrawn:", withdrawn)}"
+  "{text}\n{section("Withdrawn:", withdrawn(book, before, after), book)}"
 }
 
-fn section(title: Str, lines: [Text]) -> Text {
+fn section(title: Str, found: [Conclusion], book: Rulebook) -> Text {
+  lines = found.map(conclusion => match conclusion {
+    :fact(fact, status) => "{book.facts[fact].name} {status.phrase}"
+    :verdict(outcome) => "the verdict is {book.facts[book.outcomes[outcome].fact].name}"
+  })
+
   if lines.is_empty() { "" } else { "{title}\n  {lines.join("\n  ")}\n" }
 }

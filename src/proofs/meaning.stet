@@ -215,3 +215,19 @@ pub proof fn condition_is_one_way(
   shown_condition_is_in_reach(book, answers, user, condition, true)
   condition_is_settled(book, answers, user, condition, true)
 }
+
+pub proof fn verdict_is_unique(book: Rulebook, answers: Answers) {
+  claim every a in 0..book.outcomes.size {
+    every b in 0..a {
+      not (shows_verdict(book, answers, :already, a) and shows_verdict(book, answers, :already, b))
+    }
+  }
+
+  prove every outcome in book.outcomes {
+    not (shows_fact(book, answers, :already, outcome.fact, true)
+      and shows_fact(book, answers, :already, outcome.fact, false))
+  } by {
+    shown_fact_is_in_reach(book, answers, outcome.fact, true)
+    fact_is_settled(book, answers, outcome.fact, true)
+  }
+}
