@@ -28,11 +28,15 @@ pub fn load(file: Str) -> Rulebook {
 }
 
 fn build(statements: [Statement], lines: scan.LineIndex) -> Rulebook {
+  // No check is lost, and of two that take as long, the one that's written first stays first.
+  claim if succeeds {
+    keeps_ties(result.checks, collect(statements).checks.values(), (a, b) => a.cost < b.cost)
+  }
+
   defined = collect(statements)
   defined.check_uses()
   defined.check_outcomes()
 
-  // The sort is stable, so of two checks that take as long, the one written first is asked first.
   checks = defined.checks.values().sorted_by(check => check.cost)
   order = defined.fact_order()
   var positions = Map<Text, Size>()

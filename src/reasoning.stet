@@ -251,6 +251,13 @@ pub fn next_step(book: Rulebook, answers: Answers) -> Step {
     }
   }
 
+  // Of two that take as long, it's the earlier in the rulebook.
+  claim if result is :ask(check) {
+    every other: Size {
+      if matters(book, answers, other) { check <= other }
+    }
+  }
+
   ways = work_out(book, answers).verdict_ways()
   if ways.find(:reached) is some(outcome) { return :verdict(outcome) }
   if any_of(ways) is :ask(check) { :ask(check) } else { :no_verdict }
