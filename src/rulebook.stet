@@ -10,6 +10,11 @@ pub type Comparison = equal | below | at_most | above | at_least
 pub data Test { comparison: Comparison, value: Int }
 
 pub fn Test.passes(self, reading: Int) -> Bool {
+  // The other claims share this function with the code, so only this one can catch a slip in it.
+  claim if reading < @value { result == (@comparison is :below | :at_most) }
+  claim if reading == @value { result == (@comparison is :at_most | :equal | :at_least) }
+  claim if reading > @value { result == (@comparison is :at_least | :above) }
+
   match @comparison {
     :equal => reading == @value
     :below => reading < @value

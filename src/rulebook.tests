@@ -1,4 +1,3 @@
-// The claims share `passes` with the code, so they can't catch a slip in it.
 test "each comparison is right below, at and above its value" {
   rows = Comparison.all.map(comparison => {
     test = Test { comparison, value: 8 }
