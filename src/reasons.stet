@@ -215,7 +215,7 @@ fn reason_for(fact: Size, findings: Findings) -> Reason {
   claim result.fact == fact and is_true_reason(findings.book, findings.answers, result)
 
   rules = findings.book.facts[fact].rules
-  proof meaning.later_facts_are_unused(findings.book, findings.answers, fact)
+  proof meaning.later_facts_are_unused(findings.book, findings.answers, fact, :already)
   status = findings.status(fact)
   if rules.first_where(rule => findings.rule_way(rule, true) == :reached) is some(rule) {
     grounds = rule.conditions.map(condition => Ground { line: rule.line, condition, is_met: true })

@@ -1,4 +1,5 @@
 // Explains a question by the chain of undecided rules that leads from an outcome back to it.
+import ./meaning { fact_needs, rule_needs, shows_verdict }
 import ./reasoning { Answers, Way }
 import ./rulebook { Rule, Rulebook }
 
@@ -10,10 +11,22 @@ data Link { goal: Goal, rule: Rule }
 // `aim` is the fact of the outcome that could become the verdict.
 data Chain { aim: Size, links: List<Link> }
 
+// The goal is undecided and within reach, and so is its rule, which needs the check.
+spec fn is_true_link(book: Rulebook, answers: Answers, check: Size, link: Link) -> Bool {
+  fact_needs(book, answers, link.goal.fact, link.goal.holds, check)
+    and book.facts[link.goal.fact].rules.has(link.rule)
+    and rule_needs(book, answers, link.goal.fact, link.rule, link.goal.holds, check)
+}
+
 // `check` has to be the one that's being asked. As it's the quickest that any verdict needs, it's
 // also the quickest for each goal on the way to it, so the chain just follows the goals that name
 // it.
 fn chain_to(check: Size, book: Rulebook, answers: Answers) -> Chain {
+  claim every link in result.links { is_true_link(book, answers, check, link) }
+  claim any at, outcome in book.outcomes {
+    outcome.fact == result.aim and shows_verdict(book, answers, :at_best, at)
+  }
+
   findings = reasoning.work_out(book, answers)
   asked = Way.ask(check)
   aim = findings.verdict_ways().find(asked) else panic("a verdict needs the check")
@@ -26,6 +39,11 @@ fn chain_to(check: Size, book: Rulebook, answers: Answers) -> Chain {
   }
 
   loop {
+    invariant goal.fact < book.facts.size
+    invariant findings.facts[goal.fact].to(goal.holds) == asked
+    invariant every link in links { is_true_link(book, answers, check, link) }
+
+    proof meaning.later_facts_are_not_needed(book, answers, goal.fact, check)
     rule = book.facts[goal.fact].rules.first_where(
       each => findings.rule_way(each, goal.holds) == asked
     ) else panic("a fact's way comes from one of its rules")
