@@ -96,10 +96,7 @@ fn Interview.apply(edit self, command: Command) {
   match command {
     :answer(check, answer) | :change(check, answer) => {
       @take_back(check)  // A changed answer becomes the latest.
-      spec rest = @answers
-      prove not rest.has(check)
       @answers[check] = answer
-      prove @answers.keys() == rest.keys() + [check]
     }
     :undo(check) => @take_back(check)
     :why(_) | :answers | :help | :quit => {}

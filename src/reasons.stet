@@ -115,8 +115,6 @@ fn verdict_reasons(winner: Size, findings: Findings) -> List<Reason> {
 
   outcomes = findings.book.outcomes
   roots = [outcomes[winner].fact] + outcomes[..winner].map(above => above.fact)
-  prove every at in 0..winner { roots[at + 1] == outcomes[at].fact }
-  prove roots[0] == outcomes[winner].fact
   gather(roots, findings)
 }
 
@@ -215,16 +213,10 @@ fn reason_for(fact: Size, findings: Findings) -> Reason {
   claim result.fact == fact and is_true_reason(findings.book, findings.answers, result)
 
   rules = findings.book.facts[fact].rules
-  proof meaning.later_facts_are_unused(findings.book, findings.answers, fact, :already)
+  proof meaning.later_facts_are_unused(findings.book, findings.answers, fact)
   status = findings.status(fact)
   if rules.first_where(rule => findings.rule_way(rule, true) == :reached) is some(rule) {
     grounds = rule.conditions.map(condition => Ground { line: rule.line, condition, is_met: true })
-    prove rests_on(
-      findings.book,
-      findings.answers,
-      Reason { fact, status, note: rule.note, grounds },
-      rule,
-    )
     return Reason { fact, status, note: rule.note, grounds }
   }
 
@@ -260,11 +252,6 @@ fn obstacles(rule: Rule, findings: Findings) -> List<Ground> {
   unmet = rule.conditions
     .filter(condition => findings.condition_way(condition, true) != :reached)
     .map(condition => Ground { line: rule.line, condition, is_met: false })
-  prove every each in rule.conditions {
-    if shows_condition(findings.book, findings.answers, :already, user, each, false) {
-      any ground in unmet { ground.condition == each }
-    }
-  }
 
   failed = unmet.first_where(each => findings.condition_way(each.condition, false) == :reached)
   if failed is some(ground) { [ground] } else { unmet }

@@ -140,21 +140,21 @@ pub proof fn fact_is_settled(book: Rulebook, answers: Answers, fact: Int, holds:
 
 // --- A rule only uses the facts before its own, so the later ones make no difference to it.
 
-pub proof fn later_facts_are_unused(book: Rulebook, answers: Answers, fact: Int, when: When) {
+pub proof fn later_facts_are_unused(book: Rulebook, answers: Answers, fact: Int) {
   require 0 <= fact < book.facts.size
   claim every rule in book.facts[fact].rules {
     every each in rule.conditions {
       every holds: Bool {
-        shows_condition(book, answers, when, fact, each, holds)
-          == shows_condition(book, answers, when, book.facts.size, each, holds)
+        shows_condition(book, answers, :already, fact, each, holds)
+          == shows_condition(book, answers, :already, book.facts.size, each, holds)
       }
     }
   }
 
   claim every rule in book.facts[fact].rules {
     every holds: Bool {
-      shows_rule(book, answers, when, fact, rule, holds)
-        == shows_rule(book, answers, when, book.facts.size, rule, holds)
+      shows_rule(book, answers, :already, fact, rule, holds)
+        == shows_rule(book, answers, :already, book.facts.size, rule, holds)
     }
   }
 }
@@ -167,9 +167,6 @@ pub proof fn later_facts_are_not_needed(book: Rulebook, answers: Answers, fact: 
         == rule_needs(book, answers, book.facts.size, rule, holds, check)
     }
   }
-
-  later_facts_are_unused(book, answers, fact, :already)
-  later_facts_are_unused(book, answers, fact, :at_best)
 }
 
 // --- What's already shown is within reach, so a goal and its opposite are never both shown.

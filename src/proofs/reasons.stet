@@ -39,29 +39,12 @@ proof fn reason_carries_over(
   claim shows_fact(book, other, :already, reason.fact, holds)
   decreases (reason.fact, 1)
 
-  prove is_true_reason(book, answers, reason)
   prove every ground in reason.grounds {
     if shows_condition(book, answers, :already, reason.fact, ground.condition, holds) {
       shows_condition(book, other, :already, reason.fact, ground.condition, holds)
     }
   } by {
     ground_carries_over(book, answers, other, reasons, reason, ground, holds)
-  }
-
-  prove every rule in book.facts[reason.fact].rules {
-    if holds and rests_on(book, answers, reason, rule) {
-      shows_rule(book, other, :already, reason.fact, rule, true)
-    }
-  } by {
-    prove every at, each in rule.conditions {
-      shows_condition(book, other, :already, reason.fact, each, true)
-    } by {
-      prove reason.grounds[at].condition == each
-    }
-  }
-
-  prove every rule in book.facts[reason.fact].rules {
-    if not holds { shows_rule(book, other, :already, reason.fact, rule, false) }
   }
 }
 
