@@ -84,6 +84,13 @@ fn parse_words(words: [Str], book: Rulebook, answers: Answers, step: Step) -> Co
 }
 
 fn parse_answer(words: [Str], book: Rulebook, check: Size) -> Answer {
+  require check < book.checks.size
+  claim if readings.parse(book.checks[check].scale, words.join(" ")) is some(answer) {
+    succeeds and result == answer
+  } else {
+    fails
+  }
+
   scale = book.checks[check].scale
   readings.parse(scale, words.join(" "))
     else fail Refusal { advice: "The answer has to be {readings.describe(scale)}." }
