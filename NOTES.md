@@ -31,12 +31,14 @@
 - Conditions are judged one at a time. With `repair if a` and `repair if not a`, a "can't tell" for
   `a` leaves repair undecided, and a check may be asked for whose every answer leads to one verdict.
 - Of two checks that take as long, the one that's written first is asked first.
+- With no verdict, an outcome is "still possible" unless it's ruled out or one above it holds.
 - A check that no rule uses is allowed, and is never asked for.
 - An outcome can't be a rule's condition, and the outcome that `otherwise` names has no other rules.
 - A choice can't be a keyword, a command such as `why`, `unknown` or `unsure`.
 - Only the first mistake in a rules file is reported.
 - Only a whole line is an answer, in either case of letters. An empty line or "no idea" is refused,
-  and changes nothing. `y`, `n`, "don't know", "not sure", "unsure" and "unknown" are understood.
+  and changes nothing. `y`, `n`, "don't know", "not sure", "unsure" and "unknown" are understood,
+  and an apostrophe may be curly or left out.
 - Only a check that has an answer can be changed. The changed answer becomes the latest, so `undo`
   then takes it back, and doesn't restore the one before.
 - If a change makes another check the quickest, the question that was waiting is put aside, and

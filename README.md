@@ -89,22 +89,52 @@ rule uses, rules that go in a circle, or a comparison that no answer could chang
 
 ## What's proved, and what's tested
 
-These are proved of the function that chooses the next step, for any loaded rules and any answers.
-src/meaning.stet defines their terms.
+The proofs hold for any loaded rules and any answers. They start from the rules as they were loaded,
+and stop before a result is put into words. src/meaning.stet defines their terms.
+
+**The next step**
 
 - A check that has an answer, even "can't tell", isn't asked for.
 - A check is asked for only if a chain of undecided rules leads to it from a verdict that can still
-  be reached, and no other such check is quicker.
+  be reached, and no other such check is quicker. Of two that take as long, it's the one that's
+  written first.
 - A verdict is the one that the rules give, whatever the unknown and unasked checks would have shown.
 - There's a verdict as soon as the answers show one. It gives up just when no outcome could be shown
   even if each unanswered check went the way that each condition needs.
+- `<`, `<=`, `=`, `>=` and `>` mean what they say.
+
+**Answering, changing and taking back**
+
+- An answer is read as "can't tell" just when it's one of the listed ways to say that, and as a
+  finding just when it names one that the check can have. The list itself is only tested.
+- An answer goes to the question that was waiting. Only a line that begins with `change` or `undo`
+  can drop or overwrite one, and then just the one that it names, or the latest for a bare `undo`.
+  A refused line, `why`, `answers` and `help` change nothing. Tidying a line's case and spaces, and
+  that a valid line isn't refused, are only tested.
 - Each fact's status follows from the present answers alone, so none outlasts a changed answer.
+- The conclusions picked for "Withdrawn:" are just those that followed from one set of answers and
+  don't from the other. That it's given those before and after the change is only tested.
 
-It's also proved that a change or an undo does just that to the one answer and keeps the others, and
-that no typed line touches more than one answer.
+**The reasons**
 
-These are only tested: reading the rules file and the volunteer's lines, comparing an answer with a
-condition's value, the loop that puts each step to the volunteer, and all that's printed, including
-the reasons, `why` and the list of what was withdrawn. Generated rules test that the answers cited in
-the reasons are enough for the verdict. That the checks are in order of time, and that the rules have
-no circle, is checked again on every load.
+- Each reason has its fact's true status, and cites only that fact's own conditions, each truly as
+  met or not. One for a fact that holds has the note and all the conditions of one rule that holds.
+  Otherwise it names a failed condition of each rule that has failed. That it also lists all that's
+  undecided is only tested.
+- The words for a cited check are "it wasn't checked", "you couldn't tell" or "you answered", as
+  the answers have it.
+- The answers that a verdict's reasons cite are enough for it, whatever the other answers were.
+- The outcomes picked for "Still possible" are just those that aren't ruled out and have none above
+  them that holds. The laptop's right outcome, if it has one, is always among them.
+- Each rule picked for `why` is undecided and needs the check, and the verdict that it names can
+  still be reached. That the rules join up into a chain is only tested.
+
+**Only tested** are also reading the rules file, the loop that puts each step to the volunteer, the
+exit code, the list after "You couldn't tell", and the printed text. Besides examples, the tests
+generate rules files with choices, numbers, negations and equal times, and hold a generated
+conversation about each. Its prompts, verdicts, reasons, `why`, `answers` and "Withdrawn:" are
+compared with a plain model that shares no code with the program (src/conversations.tests). Those
+files have at most six checks, so test/large.sh runs two very large ones. That the program never
+panics isn't proved.
+
+**Checked on every load** is that the checks are in order of time, and that the rules have no circle.
