@@ -101,3 +101,8 @@ test "a condition keeps its check, its choice and its not" {
     (:check(2, Test { comparison: :equal, value: 8 }), false),
   ]
 }
+
+test "a rule after a comment and a lone carriage return isn't lost in the comment" {
+  expect mistake_in("strip if not boots\n# Too small.\rstrip if memory < 4\notherwise reuse")
+    == "7:13 there's an unusual line break here: delete it, and press Enter"
+}
