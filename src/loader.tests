@@ -1,3 +1,6 @@
+import random
+import ./rule_files { random_file }
+
 const declarations: Str = """
   outcome strip "Strip it."
   outcome reuse "Reuse it."
@@ -105,4 +108,35 @@ test "a condition keeps its check, its choice and its not" {
 test "a rule after a comment and a lone carriage return isn't lost in the comment" {
   expect mistake_in("strip if not boots\n# Too small.\rstrip if memory < 4\notherwise reuse")
     == "7:13 there's an unusual line break here: delete it, and press Enter"
+}
+
+// Unicode says that each of these ends a line, so an editor may show it as one that does.
+const other_line_ends: List<Text> = ["\r", "\u{b}", "\u{c}", "\u{85}", "\u{2028}", "\u{2029}"]
+
+// Returns all that the rules say, apart from which lines they're on.
+fn without_line_numbers(take book: Rulebook) -> Rulebook {
+  var facts = copy book.facts
+  for edit fact in facts {
+    for edit rule in fact.rules { rule.line = 0 }
+  }
+
+  Rulebook { ..book, facts }
+}
+
+test "however a line ends, the file means the same or is refused at that line" (seed: u32) {
+  var rng = random.new(seed)
+  text = random_file(edit rng).text
+  meant = without_line_numbers(load(text))
+  lines = text.lines()
+  for at in 1..lines.size {
+    for ending in other_line_ends {
+      changed = lines[..at].join("\n") + ending + lines[at..].join("\n")
+      book = load(changed) catch e {
+        expect e.line == at
+        continue
+      }
+
+      expect without_line_numbers(book) == meant
+    }
+  }
 }
