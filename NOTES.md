@@ -35,6 +35,8 @@
 - A check that no rule uses is allowed, and is never asked for.
 - An outcome can't be a rule's condition, and the outcome that `otherwise` names has no other rules.
 - A choice can't be a keyword, a command such as `why`, `unknown` or `unsure`.
+- A line of a rules file ends with LF or CR LF. Another kind of line break inside one, such as a
+  lone CR, is refused, even in a comment.
 - Only the first mistake in a rules file is reported.
 - Only a whole line is an answer, in either case of letters. An empty line or "no idea" is refused,
   and changes nothing. `y`, `n`, "don't know", "not sure", "unsure" and "unknown" are understood,

@@ -1,6 +1,7 @@
 // Reads the statements of a rules file. What their names refer to is left to the loader.
 import scan { Scanner }
 import time
+import unicode
 import ./rulebook { Check, Comparison, Scale }
 
 // A word of the file, and its byte offset, for a message about it.
@@ -38,12 +39,31 @@ const symbols: List<(Text, Comparison)> = [
 
 pub fn parse(text: Str) -> List<Statement> {
   var input = scan.new(text, scan.Comments { line: "#" }), statements = List<Statement>()
+  refuse_unusual_line_breaks(input)
   while input.skip_to_token() is not none {
     if not is_at_line_start(input) { fail input.error("expected the line to end here") }
     statements.push(parse_statement(edit input))
   }
 
   statements
+}
+
+// Only an LF ends a line, but an editor may also show one of these as a new line. A comment would
+// then run on through what looks like the next rule.
+fn refuse_unusual_line_breaks(input: Scanner) {
+  var start = 0
+  for line in input.text.split('\n') {
+    for (at, c) in unicode.char_indices(line.trim_end()) {
+      if c is '\r' | '\u{b}' | '\u{c}' | '\u{85}' | '\u{2028}' | '\u{2029}' {
+        fail input.error_at(
+          start + at,
+          "there's an unusual line break here: delete it, and press Enter",
+        )
+      }
+    }
+
+    start += line.size + 1
+  }
 }
 
 fn is_at_line_start(input: Scanner) -> Bool {
