@@ -43,6 +43,16 @@ test "the exit code says how the interview ended" with scenarios {
   })
 }
 
+test "a repairer is told of an unknown check that only a lower outcome needs" with scenarios {
+  with_example(() => {
+    // If it turns out to power on, the casing can still decide between repair and reuse.
+    output = run_command("rules", input: "no\n?\nyes\n2021\n?\n").stdout
+    expect output.contains(
+      "\nStill possible: strip, repair, reuse\nYou couldn't tell: powers_on, casing\n"
+    )
+  })
+}
+
 test "piped answers are echoed, without what a terminal would act on" with scenarios {
   with_example(() => {
     output = run_command("rules", input: concat(["\u{1b}[2J", [0xff], "\r\nyes\r\n"])).stdout
