@@ -248,6 +248,35 @@ test "with no verdict, it truly says what's still possible and what's in the way
   }
 }
 
+// Returns the names after "You couldn't tell".
+fn listed_unknowns(ending: Str) -> List<Text> {
+  rest = ending.cut_text("\nYou couldn't tell: ").1 else return []
+  rest.cut('\n').0.split(',').map(name => "{name.trim()}")
+}
+
+test "a repairer who makes the listed and unasked checks can finish the job" (seed: u32) {
+  talk = converse(seed)
+  rules = talk.file.meaning
+  var rng = random.new(seed)
+  for turn in talk.turns {
+    ending = turn.step() else continue
+    if not ending.starts_with("No verdict") { continue }
+
+    listed = listed_unknowns(ending)
+    for _ in 0..8 {
+      var sheet = copy turn.after
+      for check in rules.checks {
+        if listed.has(check.name) or not sheet.has(check.name) {
+          sheet[check.name] = pick(edit rng, check.readings)
+        }
+      }
+
+      expect rules.verdict(sheet) is not none
+        or rules.outcomes.all(outcome => rules.fact_truth(sheet, outcome) == :no)
+    }
+  }
+}
+
 // --- Reviewing and revising answers
 
 // An `otherwise` is left out, since it holds whatever the answers are.
