@@ -32,6 +32,8 @@
   `a` leaves repair undecided, and a check may be asked for whose every answer leads to one verdict.
 - Of two checks that take as long, the one that's written first is asked first.
 - With no verdict, an outcome is "still possible" unless it's ruled out or one above it holds.
+- "You couldn't tell" lists each such check that a still possible outcome hangs on. The reasons
+  under it stop at the first outcome that can't be ruled out.
 - A check that no rule uses is allowed, and is never asked for.
 - An outcome can't be a rule's condition, and the outcome that `otherwise` names has no other rules.
 - A choice can't be a keyword, a command such as `why`, `unknown` or `unsure`.

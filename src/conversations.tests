@@ -216,6 +216,27 @@ test "the reasons that are printed are true, and are enough for the verdict" (se
   }
 }
 
+// Returns the names after "You couldn't tell".
+fn listed_unknowns(ending: Str) -> List<Text> {
+  rest = ending.cut_text("\nYou couldn't tell: ").1 else return []
+  rest.cut('\n').0.split(',').map(name => "{name.trim()}")
+}
+
+// Returns each can't tell that a chain of undecided rules leads to from this fact.
+fn unknowns_behind(rules: Rules, sheet: Sheet, fact: Str) -> List<Text> {
+  var found = List<Text>()
+  if rules.fact_truth(sheet, fact) != :unknown { return found }
+  for rule in rules.rules_for(fact) {
+    if rules.rule_truth(sheet, rule) != :unknown { continue }
+    for condition in rule.conditions {
+      if condition.need is :fact(_) { found.extend(unknowns_behind(rules, sheet, condition.name)) }
+      if sheet.get(condition.name) == cant_tell { found.push(condition.name) }
+    }
+  }
+
+  found
+}
+
 test "with no verdict, it truly says what's still possible and what's in the way" (seed: u32) {
   talk = converse(seed)
   rules = talk.file.meaning
@@ -236,8 +257,14 @@ test "with no verdict, it truly says what's still possible and what's in the way
     }
 
     cited = check_reasons(rules, sheet, ending, explained)
-    unknown = cited.keys().filter(name => cited[name] == cant_tell)
-    expect unknown.is_empty() == possible.is_empty()
+    first = cited.keys().filter(name => cited[name] == cant_tell)
+    expect first.is_empty() == possible.is_empty()
+
+    // The unknown checks that the reasons cite come first, and then those of the lower outcomes.
+    unknown = listed_unknowns(ending)
+    in_the_way = Set.of(possible.flat_map(outcome => unknowns_behind(rules, sheet, outcome)))
+    expect unknown.first_items(first.size) == first
+    expect unknown.sorted() == in_the_way.keys().sorted()
     summary = if possible.is_empty() {
       "Every outcome is ruled out."
     } else {
@@ -246,12 +273,6 @@ test "with no verdict, it truly says what's still possible and what's in the way
 
     expect ending.cut_text("\n\n").0 == "No verdict: ask a repairer.\n{summary}"
   }
-}
-
-// Returns the names after "You couldn't tell".
-fn listed_unknowns(ending: Str) -> List<Text> {
-  rest = ending.cut_text("\nYou couldn't tell: ").1 else return []
-  rest.cut('\n').0.split(',').map(name => "{name.trim()}")
 }
 
 test "a repairer who makes the listed and unasked checks can finish the job" (seed: u32) {

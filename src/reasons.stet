@@ -125,14 +125,16 @@ pub fn no_verdict(book: Rulebook, answers: Answers) -> Text {
   // An outcome that can't be ruled out stands in the way of those below it, so they need no
   // reasons.
   reasons = gather(up_to(outcomes, fact => findings.facts[fact].to_fail == :blocked), findings)
-  possible = still_possible(findings).map(fact => copy book.facts[fact].name)
+  possible = still_possible(findings)
 
   var text = "No verdict: ask a repairer.\n"
   if possible.is_empty() {
     text.add("Every outcome is ruled out.\n")
   } else {
-    unknown = cited_checks(reasons).filter(check => answers.get(check) == :cant_tell)
-    text.add("Still possible: {possible.join(", ")}\n")
+    // A repairer may get further than the reasons do, so this covers every outcome that's open.
+    unknown =
+      cited_checks(gather(possible, findings)).filter(check => answers.get(check) == :cant_tell)
+    text.add("Still possible: {possible.map(fact => copy book.facts[fact].name).join(", ")}\n")
     text.add("You couldn't tell: {unknown.map(check => copy book.checks[check].name).join(", ")}\n")
   }
 
