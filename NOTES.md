@@ -2,6 +2,21 @@
 
 ## Open questions about the spec
 
+- **Does a check "still matter" if an undecided rule needs it, but no answer could change the
+  verdict?** Taken as yes: conditions are judged one at a time, even two on the same check. That
+  never gives a wrong verdict, but it costs time. With the example rules, a 2017 laptop that turns
+  on to a blank screen is stripped whatever else is found. Yet the volunteer is asked for `locked`,
+  `memory_gb` and `monitor` (4m30s), and `why` says that it could still be repair. A "can't tell"
+  for `monitor` sends it to a repairer, with reuse "still possible". The alternative is to try each
+  answer to such checks. Its reasons would have to argue by cases, and it can be very slow on large
+  rules.
+- **Should a rule that can never hold be refused?** Today it isn't. A repairer who means "or" and
+  writes `repair if screen is cracked and screen is blank` is told of no mistake, and a cracked
+  screen is reused. The alternative is to refuse a rule whose conditions on one check conflict.
+- **Should a verdict mention a "can't tell" that it doesn't hang on?** Today it doesn't. With the
+  example rules, a 2012 laptop whose battery may be swollen goes to the parts shelf, with no word of
+  the battery or the fire risk. The alternative is to list such checks under the verdict, with the
+  notes of the rules that they leave undecided.
 - **Does "no check is requested twice" cover an answer that was taken back?** Taken as no. The
   volunteer asked to withdraw it, so the check is asked again if it still matters. Changing an
   answer gives the new one at once, and asks nothing again.
@@ -15,7 +30,7 @@
 
 1. I'm never asked for a check that I have an answer on record for, even if it's "can't tell".
 2. I'm never asked for a check for a rule that has already failed, or that can't help to reach a
-   verdict.
+   verdict. Today that's judged one condition at a time: see the first question.
 3. Of the checks that still matter, I'm asked for the quickest.
 4. "Can't tell" never counts as a no, or as a yes. A verdict is the one that the rules would give
    whatever the unknown and unasked checks turned out to be.
@@ -25,24 +40,26 @@
 
 ## Other rules that a user would notice
 
-- Questions stop once no verdict can be reached, even if some rules are still undecided.
+- Questions stop once no verdict is within reach, as README.md defines that, even if some rules are
+  still undecided.
 - A rule that's stuck on a "can't tell" is still asked about if its failing would clear the way for
   a lower outcome.
-- Conditions are judged one at a time. With `repair if a` and `repair if not a`, a "can't tell" for
-  `a` leaves repair undecided, and a check may be asked for whose every answer leads to one verdict.
+- If several rules for a fact hold, the reasons give only the first, and only its note.
 - Of two checks that take as long, the one that's written first is asked first.
 - With no verdict, an outcome is "still possible" unless it's ruled out or one above it holds.
 - "You couldn't tell" lists each such check that a still possible outcome hangs on. The reasons
   under it stop at the first outcome that can't be ruled out.
 - A check that no rule uses is allowed, and is never asked for.
+- A line that begins with `and` or `because` continues the rule above it, even past blank lines and
+  comments. So to comment a rule out, put `#` on each of its lines.
 - An outcome can't be a rule's condition, and the outcome that `otherwise` names has no other rules.
 - A choice can't be a keyword, a command such as `why`, `unknown` or `unsure`.
 - A line of a rules file ends with LF or CR LF. Another kind of line break inside one, such as a
   lone CR, is refused, even in a comment.
 - Only the first mistake in a rules file is reported.
 - Only a whole line is an answer, in either case of letters. An empty line or "no idea" is refused,
-  and changes nothing. `y`, `n`, "don't know", "not sure", "unsure" and "unknown" are understood,
-  and an apostrophe may be curly or left out.
+  and changes nothing. "Don't know", "not sure", "unsure" and "unknown" are understood, and an
+  apostrophe may be curly or left out. A yes-or-no check also takes `y` and `n`.
 - Only a check that has an answer can be changed. The changed answer becomes the latest, so `undo`
   then takes it back, and doesn't restore the one before.
 - If a change makes another check the quickest, the question that was waiting is put aside, and

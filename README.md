@@ -92,15 +92,20 @@ rule uses, rules that go in a circle, or a comparison that no answer could chang
 The proofs hold for any loaded rules and any answers. They start from the rules as they were loaded,
 and stop before a result is put into words. src/meaning.stet defines their terms.
 
+Conditions are judged one at a time. A verdict is *within reach* if it would be shown were each
+unanswered check to go the way that each condition needs, even if two of them need opposite answers.
+So it isn't proved, or always true, that a check could change the verdict, that an outcome named by
+`why` or "Still possible" could really be right, or that a repairer is really needed. NOTES.md has
+an example.
+
 **The next step**
 
 - A check that has an answer, even "can't tell", isn't asked for.
-- A check is asked for only if a chain of undecided rules leads to it from a verdict that can still
-  be reached, and no other such check is quicker. Of two that take as long, it's the one that's
-  written first.
+- A check is asked for only if a chain of undecided rules leads to it from a verdict that's within
+  reach, and no other such check is quicker. Of two that take as long, it's the one that's written
+  first.
 - A verdict is the one that the rules give, whatever the unknown and unasked checks would have shown.
-- There's a verdict as soon as the answers show one. It gives up just when no outcome could be shown
-  even if each unanswered check went the way that each condition needs.
+- There's a verdict as soon as the answers show one. It gives up just when none is within reach.
 - `<`, `<=`, `=`, `>=` and `>` mean what they say.
 
 **Answering, changing and taking back**
@@ -126,8 +131,8 @@ and stop before a result is put into words. src/meaning.stet defines their terms
 - The answers that a verdict's reasons cite are enough for it, whatever the other answers were.
 - The outcomes picked for "Still possible" are just those that aren't ruled out and have none above
   them that holds. The laptop's right outcome, if it has one, is always among them.
-- Each rule picked for `why` is undecided and needs the check, and the verdict that it names can
-  still be reached. That the rules join up into a chain is only tested.
+- Each rule picked for `why` is undecided and needs the check, and the verdict that it names is
+  within reach. That the rules join up into a chain is only tested.
 
 **Only tested** are also reading the rules file, the loop that puts each step to the volunteer, the
 exit code, the list after "You couldn't tell", and the printed text. Besides examples, the tests
