@@ -1,42 +1,22 @@
 # Notes
 
-## Open questions about the spec
-
-- **Does a check "still matter" if an undecided rule needs it, but no answer could change the
-  verdict?** Taken as yes: conditions are judged one at a time, even two on the same check. That
-  never gives a wrong verdict, but it costs time. With the example rules, a 2017 laptop that turns
-  on to a blank screen is stripped whatever else is found. Yet the volunteer is asked for `locked`,
-  `memory_gb` and `monitor` (4m30s), and `why` says that it could still be repair. A "can't tell"
-  for `monitor` sends it to a repairer, with reuse "still possible". The alternative is to try each
-  answer to such checks. Its reasons would have to argue by cases, and it can be very slow on large
-  rules.
-- **Should a rule that can never hold be refused?** Today it isn't. A repairer who means "or" and
-  writes `repair if screen is cracked and screen is blank` is told of no mistake, and a cracked
-  screen is reused. The alternative is to refuse a rule whose conditions on one check conflict.
-- **Should a verdict mention a "can't tell" that it doesn't hang on?** Today it doesn't. With the
-  example rules, a 2012 laptop whose battery may be swollen goes to the parts shelf, with no word of
-  the battery or the fire risk. The alternative is to list such checks under the verdict, with the
-  notes of the rules that they leave undecided.
-- **Does "no check is requested twice" cover an answer that was taken back?** Taken as no. The
-  volunteer asked to withdraw it, so the check is asked again if it still matters. Changing an
-  answer gives the new one at once, and asks nothing again.
-- **What if rules for two outcomes both hold?** The outcome that the rules file declares first wins.
-  So an outcome is the verdict only when all those above it are ruled out.
-- **What is the verdict when it hangs on a "can't tell"?** There is none, since choosing one would
-  be a guess. The laptop goes to a repairer, with what stands in the way. The same goes for a laptop
-  that no rule fits, unless the rules have an `otherwise`.
-
 ## Rules that must always hold
 
 1. I'm never asked for a check that I have an answer on record for, even if it's "can't tell".
+   An answer that I take back may be asked for again.
 2. I'm never asked for a check for a rule that has already failed, or that can't help to reach a
-   verdict. Today that's judged one condition at a time: see the first question.
+   verdict. Conditions are judged one at a time, even two on the same check, as README.md explains.
 3. Of the checks that still matter, I'm asked for the quickest.
 4. "Can't tell" never counts as a no, or as a yes. A verdict is the one that the rules would give
-   whatever the unknown and unasked checks turned out to be.
+   whatever the unknown and unasked checks turned out to be. One that hangs on a "can't tell" is
+   no verdict, and the laptop goes to a repairer.
 5. When I change or take back an answer, every conclusion that rested on it goes, and my other
    answers stay.
 6. The reasons that I'm given are true, and are enough for the verdict.
+7. If rules for two outcomes hold, the outcome that's declared first wins.
+8. A rule is refused as impossible just when its own conditions can't all be met.
+9. No ending leaves out the note of a rule that my "can't tell" left undecided, or lists one as not
+   ruled out that has failed.
 
 ## Other rules that a user would notice
 
@@ -49,6 +29,13 @@
 - With no verdict, an outcome is "still possible" unless it's ruled out or one above it holds.
 - "You couldn't tell" lists each such check that a still possible outcome hangs on. The reasons
   under it stop at the first outcome that can't be ruled out.
+- A laptop that no rule fits has no verdict, unless the rules have an `otherwise`.
+- "Not ruled out" has a line for each undecided rule that has a note and hangs on a "can't tell", in
+  the order of the file, even if its fact holds by another rule. A rule hangs on a check if it names
+  it, or names an undecided fact that has an undecided rule which hangs on it. The line names each
+  such "can't tell", quickest first, and then as they're written. With no lines, there's no heading.
+- A rule that can never hold is refused at the start of the first condition that leaves no answer.
+  Of several such rules, it's the first in the file, and only if the file has no other mistake.
 - A check that no rule uses is allowed, and is never asked for.
 - A line that begins with `and` or `because` continues the rule above it, even past blank lines and
   comments. So to comment a rule out, put `#` on each of its lines.
