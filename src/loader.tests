@@ -140,3 +140,9 @@ test "however a line ends, the file means the same or is refused at that line" (
     }
   }
 }
+
+test "commenting out a rule's first line doesn't join the rest to the rule above" {
+  expect mistake_in("strip if boots\n# strip if not boots\n  and memory < 4\notherwise reuse")
+    == "8:3 a blank line or a comment cuts this `and` off from its rule: "
+      + "join it to the rule, or put # before it too"
+}
