@@ -1,5 +1,5 @@
 import random
-import ./rule_files { random_file }
+import ./rule_files { pick, random_file }
 
 const declarations: Str = """
   outcome strip "Strip it."
@@ -145,4 +145,40 @@ test "commenting out a rule's first line doesn't join the rest to the rule above
   expect mistake_in("strip if boots\n# strip if not boots\n  and memory < 4\notherwise reuse")
     == "8:3 a blank line or a comment cuts this `and` off from its rule: "
       + "join it to the rule, or put # before it too"
+}
+
+// Returns what each rule says, by the line that it starts on.
+fn rules_by_line(book: Rulebook) -> Map<Int, (Text, List<Text>, Text?)> {
+  var rules = Map<Int, (Text, List<Text>, Text?)>()
+  for fact in book.facts {
+    for rule in fact.rules {
+      rules[rule.line] = (fact.name, rule.conditions.map(each => copy each.text), rule.note)
+    }
+  }
+
+  rules
+}
+
+test "blanking or commenting out lines changes no other rule, or is refused" (seed: u32) {
+  var rng = random.new(seed)
+  text = random_file(edit rng).text
+  meant = rules_by_line(load(text))
+  lines = text.lines().map(line => "{line}")
+  for first in 0..lines.size {
+    for last in first..min(first + 3, lines.size) {
+      var changed = copy lines
+      for edit line in changed[first..last + 1] {
+        line = pick<Text>(edit rng, ["#{line}", " \t# {line}", "", " \t"])
+      }
+
+      book = load(changed.join(pick<Str>(edit rng, ["\n", "\r\n"]))) catch _ { continue }
+      for line, rule in rules_by_line(book) {
+        // The generator indents just the lines that continue a rule.
+        var end = line
+        while end < lines.size and lines[end].starts_with(" ") { end += 1 }
+        is_untouched = last < line - 1 or first >= end
+        if is_untouched { expect rule == meant[line] }
+      }
+    }
+  }
 }
