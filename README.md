@@ -84,8 +84,12 @@ otherwise reuse
 - **`otherwise`** gives the last outcome to a laptop for which all the others are ruled out.
 
 Names are made of lower-case letters, digits and `_`. In quotes, write `\"` for a quote. Before
-anything is asked, a file is refused, with the line and column, for an unknown name, a fact that no
-rule uses, rules that go in a circle, or a comparison that no answer could change.
+anything is asked, a file is refused, with the line and column, for:
+
+- an unknown name, a fact that no rule uses, or rules that go in a circle
+- a comparison that no answer could change
+- a line that begins with `and` or `because` just below a blank line or a line that's only a
+  comment. So to comment a rule out, put `#` on each of its lines.
 
 ## What's proved, and what's tested
 

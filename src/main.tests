@@ -33,6 +33,47 @@ test "rules that can't be read or have a mistake exit with 2" with scenarios {
   })
 }
 
+// Checks that the rules are refused before anything is asked, with and without --check.
+fn check_refused(rules: Str, message: Str) {
+  scenarios.run(main, autostart: false, () => {
+    write_file("rules", rules)
+    for command in ["rules", "rules --check"] {
+      expect run_command(command)
+        == CommandResult { exit_code: 2, stderr: "triage: rules:{message}\n" }
+    }
+  })
+}
+
+const two_outcomes: Str = """
+  outcome strip "Put it on the parts shelf."
+  outcome reuse "Put it in the queue for wiping."
+
+  """
+
+test "a line that's cut off from its rule is refused" with scenarios {
+  advice = "off from its rule: join it to the rule, or put # before it too"
+  commented = """
+    check swollen 5s "Is the battery swollen?"
+    check locked 1m "Is it locked?"
+    strip if swollen
+    # strip if not swollen
+      and locked
+    otherwise reuse
+    """
+  parted = """
+    check swollen 5s "Is the battery swollen?"
+    strip if swollen
+
+      because "It's too old."
+    otherwise reuse
+    """
+  (rules, message) = each(
+    (commented, "7:3: a blank line or a comment cuts this `and` {advice}"),
+    (parted, "6:3: a blank line or a comment cuts this `because` {advice}"),
+  )
+  check_refused(two_outcomes + rules, message)
+}
+
 test "the exit code says how the interview ended" with scenarios {
   with_example(() => {
     expect run_command("rules", input: "yes\n").exit_code == 0

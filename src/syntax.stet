@@ -19,6 +19,8 @@ pub type Statement =
 // This is wider than a name, so that a message can show all of a word such as `Wi-Fi` or `1.5`.
 const word_bytes = ascii_set_where(c => c is 'a'..='z' | 'A'..='Z' | '0'..='9' | '_' | '-' | '.')
 
+const indent_bytes = ascii_set(" \t")
+
 const keywords: List<Text> = [
   "outcome", "check", "otherwise", "if", "and", "or", "not", "is", "because", "one", "from",
 ]
@@ -66,9 +68,39 @@ fn refuse_unusual_line_breaks(input: Scanner) {
   }
 }
 
-fn is_at_line_start(input: Scanner) -> Bool {
-  (before, line) = input.text_since(0).cut_last('\n')
-  (line else before).is_blank()
+fn last_line(text: Str) -> Str {
+  (before, line) = text.cut_last('\n')
+  line else before
+}
+
+fn is_at_line_start(input: Scanner) -> Bool { last_line(input.text_since(0)).is_blank() }
+
+// Whether the scanner is at the start of a line, and the one above is blank or only a comment.
+fn is_below_gap(input: Scanner) -> Bool {
+  above = input.text_since(0).trim_end_chars(indent_bytes).strip_suffix("\n") else return false
+  line = last_line(above).trim()
+  line.is_empty() or line.starts_with("#")
+}
+
+// Without this, commenting out a rule's first line would join the rest of it to the rule above.
+fn refuse_cut_off_line(input: Scanner) {
+  var ahead = copy input
+  _ = ahead.skip_to_token()
+  if not is_below_gap(ahead) { return }
+  at = ahead.offset()
+  word = ahead.eat_word(word_bytes)
+  if word is "and" | "because" {
+    fail input.error_at(
+      at,
+      "a blank line or a comment cuts this `{word}` off from its rule: "
+        + "join it to the rule, or put # before it too",
+    )
+  }
+}
+
+fn eat_continuation(edit input: Scanner, keyword: Str) -> Bool {
+  refuse_cut_off_line(input)
+  input.eat_keyword(keyword, word_bytes)
 }
 
 fn parse_statement(edit input: Scanner) -> Statement {
@@ -95,7 +127,7 @@ fn parse_statement(edit input: Scanner) -> Statement {
   }
 
   var phrases: List<Phrase> = [parse_phrase(edit input)]
-  while input.eat_keyword("and", word_bytes) { phrases.push(parse_phrase(edit input)) }
+  while eat_continuation(edit input, "and") { phrases.push(parse_phrase(edit input)) }
 
   at = input.offset()
   if input.eat_keyword("or", word_bytes) {
@@ -180,7 +212,7 @@ fn parse_choices(edit input: Scanner) -> List<Text> {
 }
 
 fn parse_note(edit input: Scanner) -> Text? {
-  if input.eat_keyword("because", word_bytes) {
+  if eat_continuation(edit input, "because") {
     parse_quoted(edit input, "the reason")
   } else {
     none
@@ -206,6 +238,7 @@ fn parse_number(edit input: Scanner) -> Int {
 }
 
 fn parse_word(edit input: Scanner, wanted: Str) -> Word {
+  refuse_cut_off_line(input)
   _ = input.skip_to_token()
   at = input.offset()
   text = input.eat_word(word_bytes)

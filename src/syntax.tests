@@ -29,6 +29,22 @@ test "a rule may go on over several lines" {
   expect phrases.map(phrase => phrase.is_negated) == [true, true, false]
 }
 
+test "an and or a because can't follow a blank line or a comment, whatever is above that" {
+  above = each("a if b", "a if", `a if b because "B"`, "otherwise a", `check b 1s "Q"`, "")
+  gap = each("", " \t", "\r", "# a if c", "  # and c\r")
+  (word, rest) = each(("and", "d"), ("because", `"D"`))
+  expect mistake("{above}\n{gap}\n\t {word} {rest}")
+    == "3:3 a blank line or a comment cuts this `{word}` off from its rule: "
+      + "join it to the rule, or put # before it too"
+}
+
+test "only a gap just above an and or a because is refused" {
+  expect mistake("# A note.\n\na if b and c # A note.\r\nand d\nbecause \"#\"") == "none"
+  expect mistake("a if b and\n\n  c and d\n  and e") == "none"
+  expect mistake("a if b\n\nandroid if c\n# A note.\nbecause_of if d") == "none"
+  expect mistake("a if b c\n\n  and d") == "1:8 expected the line to end here"
+}
+
 test "a name may start with a keyword" {
   expect parse("checked if notable and android\nones if is_old").size == 2
 }
