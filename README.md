@@ -90,6 +90,9 @@ anything is asked, a file is refused, with the line and column, for:
 - a comparison that no answer could change
 - a line that begins with `and` or `because` just below a blank line or a line that's only a
   comment. So to comment a rule out, put `#` on each of its lines.
+- a rule that can never hold, as no one answer meets all of its conditions on a check, or it needs
+  both a fact and `not` that fact. Conflicts that run through other rules aren't looked for, so
+  `strip if dead_board and powers_on` is accepted, though it can never hold.
 
 ## What's proved, and what's tested
 

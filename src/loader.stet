@@ -1,6 +1,7 @@
 // Turns a rules file into a Rulebook, and refuses one that can't mean what its writer intended.
 import graph
 import scan
+import ./conflicts
 import ./rulebook { Check, Comparison, Condition, Fact, Outcome, Rule, Rulebook, Scale, Test }
 import ./syntax { Phrase, Statement, Word }
 
@@ -51,6 +52,8 @@ fn build(statements: [Statement], lines: scan.LineIndex) -> Rulebook {
       note: draft.note,
     }),
   })
+
+  defined.check_conflicts(facts, checks)
 
   outcomes =
     defined.outcomes.map((name, entry) => Outcome { fact: positions[name], advice: entry.1 })
@@ -135,6 +138,22 @@ fn Definitions.check_outcomes(self) {
       )
     }
   }
+}
+
+// A rule that can never hold most often has an `and` where its writer meant "or".
+fn Definitions.check_conflicts(self, facts: [Fact], checks: [Check]) {
+  var found = List<Mistake>()
+  for fact in facts {
+    for position, rule in fact.rules {
+      conflict = conflicts.first_conflict(rule.conditions, checks) else continue
+      phrase = @rules[fact.name][position].phrases[conflict]
+      message = "`{phrase.text}` can't be met along with the conditions before it: "
+        + "\"or\" takes a second rule for {fact.name}"
+      found.push(Mistake { at: phrase.at, message })
+    }
+  }
+
+  if found.min_by(each => each.at) is some(first) { fail first }
 }
 
 // Returns the names of the facts, each after those that its rules use.

@@ -1,5 +1,6 @@
 import random
-import ./rule_files { pick, random_file }
+import ./model
+import ./rule_files { pick, random_check, random_condition, random_file }
 
 const declarations: Str = """
   outcome strip "Strip it."
@@ -81,6 +82,54 @@ test "a comparison that no answer could change is refused" {
     .ends_with("memory is from 1 to 64, so no answer could change this")
   expect mistake_in_condition("memory {each("<= 1", "< 64", ">= 64", "> 1", "is 1", "= 64")}")
     == "none"
+}
+
+fn conflict(condition: Str, fact: Str = "strip") -> Text {
+  "`{condition}` can't be met along with the conditions before it: \"or\" takes a second rule for {fact}"
+}
+
+test "a rule that can never hold is refused at the first condition that leaves no answer" {
+  expect mistake_in_condition("boots and not boots and not boots") == "6:20 {conflict("not boots")}"
+  expect mistake_in_condition("screen is not good and screen is not cracked")
+    == "6:33 {conflict("screen is not cracked")}"
+  expect mistake_in_condition("memory is not 64 and memory is not 63\n  and memory > 62")
+    == "7:7 {conflict("memory > 62")}"
+  expect mistake_in_condition("a\na if not b and b\nb if boots") == "7:16 {conflict("b", "a")}"
+}
+
+test "of several rules that can never hold, the first in the file is reported" {
+  expect mistake_in_condition("a and not a\na if boots and not boots").starts_with("6:16 ")
+}
+
+test "a conflict that runs through another rule isn't looked for" {
+  expect mistake_in_condition("a and not boots\na if boots") == "none"
+}
+
+test "a conflict is found at the ends of the widest range" {
+  (low, high) = (Int.min_value(), Int.max_value())
+  rest = "\ncheck n 1s \"Q\" from {low} to {high}"
+  (beyond, end) = each(("<= {low}", low), (">= {high}", high))
+  expect mistake_in_condition("n {beyond} and n is not 0{rest}") == "none"
+  expect mistake_in_condition("n {beyond} and n is not {end}{rest}")
+    .ends_with(conflict("n is not {end}"))
+}
+
+test "a rule is refused just when its conditions can't all be met" (seed: u32) {
+  var rng = random.new(seed)
+  (_, a_line, on_a) = random_check(edit rng, "a")
+  (_, b_line, on_b) = random_check(edit rng, "b")
+  for _ in 0..40 {
+    conditions =
+      List.filled_by(rng.between(1, 6), _ => random_condition(edit rng, [on_a, on_b], ["f", "g"]))
+    text = conditions.map(each => copy each.text).join("\nand ")
+    found =
+      mistake_in_condition("{text}\n{a_line}\n{b_line}\nstrip if f and g\nf if boots\ng if boots")
+    if model.first_conflict(conditions) is some(at) {
+      expect found == "{6 + at}:5 {conflict(conditions[at].text)}"
+    } else {
+      expect found == "none"
+    }
+  }
 }
 
 const example: [u8] = embed "../examples/laptops.rules"

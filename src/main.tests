@@ -74,6 +74,70 @@ test "a line that's cut off from its rule is refused" with scenarios {
   check_refused(two_outcomes + rules, message)
 }
 
+test "a rule that can never hold is refused" with scenarios {
+  either = """
+    check screen 45s "How does the screen look?" one of good, marked, cracked, blank
+    strip if screen is cracked and screen is blank
+    """
+  checks = """
+    check swollen 5s "Is the battery swollen?"
+    check year 20s "What year was it made?" from 1990 to 2100
+
+    """
+  (rules, place) = each(
+    (copy either, "4:32: `screen is blank`"),
+    (
+      "{checks}strip if year > 2014\n  and year < 2016\n  and year is not 2015\n  and swollen",
+      "7:7: `year is not 2015`",
+    ),
+    ("{checks}old if year < 2015\nstrip if old and swollen and not old", "6:30: `not old`"),
+  )
+  check_refused(
+    "{two_outcomes}{rules}\notherwise reuse\n",
+    "{place} can't be met along with the conditions before it: \"or\" takes a second rule for strip",
+  )
+}
+
+// Checks all that's printed after the opening line, and the exit code.
+fn check_interview(rules: Str, input: Str, exit_code: u8, output: Str) {
+  opening = "Type ? if you can't tell, why to see why a check matters, or help for more."
+  scenarios.run(main, autostart: false, () => {
+    write_file("rules", rules)
+    expect run_command("rules", input: input)
+      == CommandResult { exit_code, stdout: "{opening}\n\n{output}\n\n[done]> \n" }
+  })
+}
+
+test "a rule that just one answer meets is allowed" with scenarios {
+  rules = """
+    check year 20s "What year was it made?" from 1990 to 2100
+    check screen 45s "How does the screen look?" one of good, marked, cracked, blank
+    strip if year > 2014   # Exactly one year meets both.
+      and year < 2016
+      and screen is not good and screen is not marked   # So it's cracked or blank.
+      because "That model has no spare screens."
+    otherwise reuse
+    """
+  output = """
+    What year was it made? (about 20s)
+    year [1990 to 2100, or ?]> 2015
+
+    How does the screen look? (about 45s)
+    screen [good/marked/cracked/blank/?]> blank
+
+    Verdict: strip
+    Put it on the parts shelf.
+
+    Reasons:
+      strip holds. That model has no spare screens.
+        Line 5 needs year > 2014, and you answered 2015.
+        Line 5 needs year < 2016, and you answered 2015.
+        Line 5 needs screen is not good, and you answered blank.
+        Line 5 needs screen is not marked, and you answered blank.
+    """
+  check_interview(two_outcomes + rules, "2015\nblank\n", 0, output)
+}
+
 test "the exit code says how the interview ended" with scenarios {
   with_example(() => {
     expect run_command("rules", input: "yes\n").exit_code == 0

@@ -34,6 +34,22 @@ pub fn Rules.check_named(self, name: Str) -> Check {
 
 pub fn Rules.rules_for(self, fact: Str) -> List<Rule> { @rules.filter(rule => rule.fact == fact) }
 
+// Returns the position of the first condition that can't be met along with those before it.
+pub fn first_conflict(conditions: [Condition]) -> Int? {
+  for at, condition in conditions {
+    needs = conditions[..at].filter(each => each.name == condition.name).map(each => copy each.need)
+    is_possible = match condition.need {
+      :answer(among) =>
+        among.any(answer => needs.all(need => need is :answer(others) and others.has(answer)))
+      :fact(holds) => not needs.has(:fact(not holds))
+    }
+
+    if not is_possible { return at }
+  }
+
+  none
+}
+
 pub fn Rules.condition_truth(self, sheet: Sheet, condition: Condition) -> Truth {
   match condition.need {
     :answer(among) => {

@@ -59,7 +59,7 @@ fn some_of(edit rng: random.Rng, names: [Text], at_least: Size) -> List<Text> {
 }
 
 // Returns a check, its line of the file, and each condition that a rule could put on it.
-fn random_check(edit rng: random.Rng, name: Str) -> (Check, Text, List<Condition>) {
+pub fn random_check(edit rng: random.Rng, name: Str) -> (Check, Text, List<Condition>) {
   (seconds, written, time) = pick(edit rng, times)
   question = "What about {name}?"
   var line = "check {name} {written} \"{question}\"", readings = List<Text>(), hint = ""
@@ -126,7 +126,8 @@ fn random_rules(
     for _ in 0..rng.between(1, 3) {
       var conditions = List<Condition>()
       for _ in 0..rng.between(1, 3) {
-        conditions.push(random_condition(edit rng, on_checks, usable))
+        longer = conditions + [random_condition(edit rng, on_checks, usable)]
+        if model.first_conflict(longer) is none { conditions = longer }  // Or it would be refused.
       }
 
       used.extend(conditions.map(condition => copy condition.name))
@@ -138,7 +139,7 @@ fn random_rules(
   rules
 }
 
-fn random_condition(
+pub fn random_condition(
   edit rng: random.Rng,
   on_checks: [List<Condition>],
   facts: [Text],

@@ -8,7 +8,13 @@ import ./rulebook { Check, Comparison, Scale }
 pub data Word { text: Text, at: Size }
 
 // `screen`, `screen is cracked` or `memory >= 8`, any of which may be negated.
-pub data Phrase { name: Word, compared: (Comparison, Word)?, is_negated: Bool, text: Text }
+pub data Phrase {
+  name: Word,
+  compared: (Comparison, Word)?,
+  is_negated: Bool,
+  text: Text,
+  at: Size,
+}
 
 pub type Statement =
   | outcome(name: Word, advice: Text)
@@ -138,6 +144,8 @@ fn parse_statement(edit input: Scanner) -> Statement {
 }
 
 fn parse_phrase(edit input: Scanner) -> Phrase {
+  _ = input.skip_to_token()
+  at = input.offset()
   var is_negated = input.eat_keyword("not", word_bytes)
   name = parse_name(edit input)
   var text = if is_negated { "not {name.text}" } else { copy name.text }
@@ -155,9 +163,9 @@ fn parse_phrase(edit input: Scanner) -> Phrase {
     text.add(" {symbol.0}")
   }
 
-  found = comparison else return Phrase { name, compared: none, is_negated, text }
+  found = comparison else return Phrase { name, compared: none, is_negated, text, at }
   value = parse_word(edit input, "a choice or a number")
-  Phrase { name, compared: (found, value), is_negated, text: "{text} {value.text}" }
+  Phrase { name, compared: (found, value), is_negated, text: "{text} {value.text}", at }
 }
 
 fn parse_cost(edit input: Scanner) -> Duration {

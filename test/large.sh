@@ -30,3 +30,17 @@ awk 'BEGIN { for (i = 1; i <= 2000; i++) print "no" }' | "$PROGRAM" wide > out
 awk 'BEGIN { for (i = 1; i <= 2000; i++) print "c" i " [yes/no/?]> no" }' > expected
 grep '> no$' out | diff expected -
 grep -q '^Verdict: reuse' out
+
+# One line that rules out each of 100,000 numbers, from the top down. Only the last leaves no answer.
+{
+  header
+  echo 'check n 1s "Q?" from 1 to 100000'
+  awk 'BEGIN { printf "strip if"; for (i = 100000; i > 1; i--) printf " n is not %d and", i }'
+} > long
+{ cat long; echo ' n < 2'; } > possible
+"$PROGRAM" possible --check > out
+{ cat long; echo ' n > 1'; } > impossible
+code=0
+"$PROGRAM" impossible --check 2> out || code=$?
+test "$code" = 2
+grep -q '^triage: impossible:5:[0-9]*: `n > 1` can' out
