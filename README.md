@@ -50,6 +50,15 @@ Reasons:
     Line 10 needs not powers_on, and you answered no.
 ```
 
+If a "can't tell" leaves a rule with a `because` note undecided, the ending shows that note just
+before its reasons, whether or not there's a verdict. A rule that only waits on checks that weren't
+asked for isn't listed.
+
+```text
+Not ruled out:
+  Line 11, since you couldn't tell wet. A board costs too much.
+```
+
 ## Writing rules
 
 ```text

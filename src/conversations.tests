@@ -203,6 +203,24 @@ fn check_reasons(rules: Rules, sheet: Sheet, ending: Str, outcomes: [Text]) -> S
   cited
 }
 
+// Returns what an ending has just before its reasons.
+fn not_ruled_out(rules: Rules, sheet: Sheet) -> Text {
+  unknown = rules.checks
+    .filter(check => sheet.get(check.name) == cant_tell)
+    .sorted_by(check => check.seconds)
+    .map(check => copy check.name)
+  var lines = ""
+  for rule in rules.rules {
+    note = rule.note else continue
+    names = unknown.filter(name => rules.hangs_on(sheet, rule, name))
+    if rules.rule_truth(sheet, rule) == :unknown and not names.is_empty() {
+      lines.add("  Line {rule.line}, since you couldn't tell {names.join(", ")}. {note}\n")
+    }
+  }
+
+  if lines.is_empty() { "" } else { "Not ruled out:\n{lines}\n" }
+}
+
 test "the reasons that are printed are true, and are enough for the verdict" (seed: u32) {
   talk = converse(seed)
   rules = talk.file.meaning
@@ -212,7 +230,7 @@ test "the reasons that are printed are true, and are enough for the verdict" (se
     at = rules.outcomes.find(verdict) else panic("a verdict is an outcome")
     cited = check_reasons(rules, turn.after, ending, rules.outcomes[..at + 1])
     expect rules.verdict(cited) == verdict
-    expect ending.contains(" it.\n\nReasons:\n  {verdict} holds")
+    expect ending.contains(" it.\n\n{not_ruled_out(rules, turn.after)}Reasons:\n  {verdict} holds")
   }
 }
 
@@ -271,7 +289,8 @@ test "with no verdict, it truly says what's still possible and what's in the way
       "Still possible: {possible.join(", ")}\nYou couldn't tell: {unknown.join(", ")}"
     }
 
-    expect ending.cut_text("\n\n").0 == "No verdict: ask a repairer.\n{summary}"
+    expect ending.cut_text("Reasons:\n").0
+      == "No verdict: ask a repairer.\n{summary}\n\n{not_ruled_out(rules, sheet)}"
   }
 }
 
@@ -294,6 +313,35 @@ test "a repairer who makes the listed and unasked checks can finish the job" (se
 
       expect rules.verdict(sheet) is not none
         or rules.outcomes.all(outcome => rules.fact_truth(sheet, outcome) == :no)
+    }
+  }
+}
+
+test "an ending shows each note that making the unknown checks could settle, and none that has failed" (
+  seed: u32,
+) {
+  talk = converse(seed)
+  rules = talk.file.meaning
+  var rng = random.new(seed)
+  for turn in talk.turns {
+    ending = turn.step() else continue
+    warnings = ending.cut_text("Reasons:\n").0
+    if rules.next_check(turn.after) is not none { continue }
+
+    for _ in 0..8 {
+      var sheet = copy turn.after
+      for name, answer in turn.after {
+        if answer == cant_tell {
+          sheet[name] = pick(edit rng, rules.check_named(name).readings)
+        }
+      }
+
+      for rule in rules.rules {
+        note = rule.note else continue
+        truth = rules.rule_truth(turn.after, rule)
+        if truth != rules.rule_truth(sheet, rule) { expect warnings.contains(note) }
+        if truth == :no { expect not warnings.contains(note) }
+      }
     }
   }
 }

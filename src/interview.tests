@@ -130,12 +130,31 @@ test "with no verdict, it says what stands in the way" {
     Still possible: strip, repair, reuse
     You couldn't tell: wet
 
+    Not ruled out:
+      Line 9, since you couldn't tell wet. Boards are dear.
+
     Reasons:
       strip is undecided.
         Line 9 needs dead, but dead is undecided.
       dead is undecided.
         Line 8 needs wet, but you couldn't tell.
     """
+}
+
+test "a fact that holds keeps its undecided note, but passes no can't tell to the rules that use it" {
+  text = """
+    outcome strip "Strip it."
+    check wet 5s "Is it wet?"
+    check bent 10s "Is it bent?"
+    check old 20s "Is it old?"
+    check locked 1m "Is it locked?"
+    strip if damaged and locked because "Not worth it."
+    strip if damaged and old
+    damaged if wet because "Dry it."
+    damaged if bent
+    """
+  expect reply_to("?,yes,yes", text)
+    .contains("\n\nNot ruled out:\n  Line 8, since you couldn't tell wet. Dry it.\n\nReasons:\n")
 }
 
 test "an outcome below one that holds isn't still possible" {

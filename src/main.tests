@@ -138,6 +138,91 @@ test "a rule that just one answer meets is allowed" with scenarios {
   check_interview(two_outcomes + rules, "2015\nblank\n", 0, output)
 }
 
+test "a verdict keeps a warning that hangs on a can't tell, until it's settled" with scenarios {
+  rules = """
+    check swollen 5s "Is the battery swollen?"
+    check year 20s "What year was it made?" from 1990 to 2100
+    check locked 1m "Is it locked?"
+    strip if swollen because "It's a fire risk."
+    strip if year < 2015 because "It's too old."
+    strip if locked because "We can't lift a lock."
+    otherwise reuse
+    """
+  output = """
+    Is the battery swollen? (about 5s)
+    swollen [yes/no/?]> ?
+
+    What year was it made? (about 20s)
+    year [1990 to 2100, or ?]> 2012
+
+    Verdict: strip
+    Put it on the parts shelf.
+
+    Not ruled out:
+      Line 6, since you couldn't tell swollen. It's a fire risk.
+
+    Reasons:
+      strip holds. It's too old.
+        Line 7 needs year < 2015, and you answered 2012.
+
+    [done]> change swollen no
+    Changed swollen from can't tell to no. Kept your 1 other answer.
+
+    Verdict: strip
+    Put it on the parts shelf.
+
+    Reasons:
+      strip holds. It's too old.
+        Line 7 needs year < 2015, and you answered 2012.
+    """
+  check_interview(two_outcomes + rules, "?\n2012\nchange swollen no\n", 0, output)
+}
+
+test "with no verdict, the notes that aren't ruled out are shown too" with scenarios {
+  rules = """
+    outcome strip "Put it on the parts shelf."
+    outcome repair "Put it on the repair shelf."
+    outcome reuse "Put it in the queue for wiping."
+    check powers_on 30s "Does it turn on?"
+    check wet 5s "Is it stained?"
+    check year 20s "What year was it made?" from 1990 to 2100
+    strip if dead_board because "A board costs too much."
+    strip if wet and year < 2015 because "It's not worth drying."
+    dead_board if wet and not powers_on
+    repair if not powers_on
+    repair if wet
+      because "Dry it before it's charged."
+    otherwise reuse
+    """
+  output = """
+    Is it stained? (about 5s)
+    wet [yes/no/?]> ?
+
+    What year was it made? (about 20s)
+    year [1990 to 2100, or ?]> 2020
+
+    Does it turn on? (about 30s)
+    powers_on [yes/no/?]> ?
+
+    No verdict: ask a repairer.
+    Still possible: strip, repair, reuse
+    You couldn't tell: wet, powers_on
+
+    Not ruled out:
+      Line 7, since you couldn't tell wet, powers_on. A board costs too much.
+      Line 11, since you couldn't tell wet. Dry it before it's charged.
+
+    Reasons:
+      strip is undecided.
+        Line 7 needs dead_board, but dead_board is undecided.
+        Line 8 needs year < 2015, but you answered 2020.
+      dead_board is undecided.
+        Line 9 needs wet, but you couldn't tell.
+        Line 9 needs not powers_on, but you couldn't tell.
+    """
+  check_interview(rules, "?\n2020\n?\n", 1, output)
+}
+
 test "the exit code says how the interview ended" with scenarios {
   with_example(() => {
     expect run_command("rules", input: "yes\n").exit_code == 0

@@ -201,3 +201,38 @@ pub spec fn verdict_needs(book: Rulebook, answers: Answers, outcome: Int, check:
 pub spec fn matters(book: Rulebook, answers: Answers, check: Size) -> Bool {
   any outcome in 0..book.outcomes.size { verdict_needs(book, answers, outcome, check) }
 }
+
+// --- Which checks an undecided rule hangs on
+
+pub spec fn is_undecided_rule(book: Rulebook, answers: Answers, user: Int, rule: Rule) -> Bool {
+  not shows_rule(book, answers, :already, user, rule, true)
+    and not shows_rule(book, answers, :already, user, rule, false)
+}
+
+pub spec fn rule_hangs_on(
+  book: Rulebook,
+  answers: Answers,
+  user: Int,
+  rule: Rule,
+  check: Size,
+) -> Bool {
+  decreases (max(user, 0), 0)
+
+  any condition in rule.conditions {
+    match condition.subject {
+      :check(named, _) => named == check
+      :fact(fact) => fact < user and fact_hangs_on(book, answers, fact, check)
+    }
+  }
+}
+
+pub spec fn fact_hangs_on(book: Rulebook, answers: Answers, fact: Int, check: Size) -> Bool {
+  decreases (max(fact, 0), 1)
+
+  0 <= fact < book.facts.size
+    and has_status(book, answers, fact, :undecided)
+    and any rule in book.facts[fact].rules {
+      is_undecided_rule(book, answers, fact, rule)
+        and rule_hangs_on(book, answers, fact, rule, check)
+    }
+}

@@ -78,6 +78,15 @@ pub fn Rules.verdict(self, sheet: Sheet) -> Text? {
   if @fact_truth(sheet, first) == :yes { copy first } else { none }
 }
 
+pub fn Rules.hangs_on(self, sheet: Sheet, rule: Rule, check: Str) -> Bool {
+  rule.conditions.any(condition => match condition.need {
+    :answer(_) => condition.name == check
+    :fact(_) => @fact_truth(sheet, condition.name) == :unknown
+      and @rules_for(condition.name)
+        .any(inner => @rule_truth(sheet, inner) == :unknown and @hangs_on(sheet, inner, check))
+  })
+}
+
 // The unanswered checks that a goal needs, or none if it's out of reach.
 pub type Needed = List<Text>?
 

@@ -1,4 +1,5 @@
 // Explains how an interview ended, from the outcomes back to the answers.
+import ./doubts
 import ./meaning { has_status, shows_condition, shows_fact, shows_rule, shows_verdict }
 import ./readings
 import ./reasoning { Answers, Findings, Status }
@@ -96,7 +97,7 @@ pub fn verdict(book: Rulebook, answers: Answers, winner: Size) -> Text {
   outcome = book.outcomes[winner]
   findings = reasoning.work_out(book, answers)
   text = render(verdict_reasons(winner, findings), findings)
-  "Verdict: {book.facts[outcome.fact].name}\n{outcome.advice}\n\n{text}"
+  "Verdict: {book.facts[outcome.fact].name}\n{outcome.advice}\n\n{not_ruled_out(findings)}{text}"
 }
 
 // Returns why the winner holds, and then why each outcome above it doesn't.
@@ -138,7 +139,21 @@ pub fn no_verdict(book: Rulebook, answers: Answers) -> Text {
     text.add("You couldn't tell: {unknown.map(check => copy book.checks[check].name).join(", ")}\n")
   }
 
-  "{text}\n{render(reasons, findings)}"
+  "{text}\n{not_ruled_out(findings)}{render(reasons, findings)}"
+}
+
+// Returns the notes that a can't tell leaves open and then a blank line, or nothing if there's
+// none.
+fn not_ruled_out(findings: Findings) -> Text {
+  proved require findings.is_complete()
+
+  lines = doubts.find(findings).map(doubt => {
+    names = doubt.checks.map(check => copy findings.book.checks[check].name)
+    note = doubt.rule.note else panic("only a rule with a note is listed")
+    "  Line {doubt.rule.line}, since you couldn't tell {names.join(", ")}. {note}\n"
+  })
+
+  if lines.is_empty() { "" } else { "Not ruled out:\n{lines.join("")}\n" }
 }
 
 // Returns the facts of the outcomes that the answers leave open.

@@ -21,6 +21,11 @@ printf '%s\n' why yes answers 'change wet no' | "$PROGRAM" deep > out
 test "$(grep '^Verdict' out | tr '\n' ' ')" = 'Verdict: strip Verdict: reuse '
 test "$(grep -c 'could show' out)" = 50002
 
+# With a note on each of those rules, they all hang on one can't tell.
+sed 's/^f.*/& because "Note."/' deep > noted
+printf '%s\n' '?' 'change wet no' | "$PROGRAM" noted > out
+test "$(grep -c "since you couldn't tell wet. Note.$" out)" = 50001
+
 # 2,000 checks, all of which are needed. They're written slowest first.
 {
   header

@@ -1,0 +1,99 @@
+// Finds the rules whose notes an ending has to show, as a "can't tell" leaves them undecided.
+import ./meaning { fact_hangs_on, is_undecided_rule, rule_hangs_on }
+import ./reasoning { Answers, Findings }
+import ./rulebook { Rule, Rulebook }
+
+// A rule that has a note, and the can't tells that it hangs on.
+pub data Doubt { rule: Rule, checks: List<Size> }
+
+spec fn is_noted_and_undecided(book: Rulebook, answers: Answers, rule: Rule) -> Bool {
+  (any fact in book.facts { fact.rules.has(rule) })
+    and rule.note is not none
+    and is_undecided_rule(book, answers, book.facts.size, rule)
+}
+
+spec fn is_unknown_behind(book: Rulebook, answers: Answers, rule: Rule, check: Size) -> Bool {
+  check < book.checks.size
+    and answers.get(check) == :cant_tell
+    and rule_hangs_on(book, answers, book.facts.size, rule, check)
+}
+
+pub fn find(findings: Findings) -> List<Doubt> {
+  spec book = findings.book
+  spec answers = findings.answers
+  proved require findings.is_complete()
+
+  // Just the undecided rules that have a note and hang on a can't tell, in the order of the file.
+  claim every doubt in result {
+    is_noted_and_undecided(book, answers, doubt.rule) and not doubt.checks.is_empty()
+  }
+
+  claim every rule: Rule, check: Size {
+    if is_noted_and_undecided(book, answers, rule)
+        and is_unknown_behind(book, answers, rule, check) {
+      any doubt in result { doubt.rule == rule }
+    }
+  }
+
+  claim every at in 1..result.size { result[at - 1].rule.line <= result[at].rule.line }
+
+  // Each has just the can't tells that it hangs on, in the rulebook's order, which is quickest
+  // first.
+  claim every doubt in result {
+    (every check: Size {
+      doubt.checks.has(check) == is_unknown_behind(book, answers, doubt.rule, check)
+    }) and every at in 1..doubt.checks.size { doubt.checks[at - 1] < doubt.checks[at] }
+  }
+
+  var doubts = noted_and_undecided(findings).map(rule => Doubt { rule, checks: [] })
+  if doubts.is_empty() { return doubts }
+
+  // Taking one check at a time saves keeping a set of them for every fact.
+  for check in 0..findings.book.checks.size {
+    if findings.answers.get(check) != :cant_tell { continue }
+    hanging = facts_hanging_on(check, findings)
+    for edit doubt in doubts {
+      if hangs_on(doubt.rule, check, hanging) { doubt.checks.push(check) }
+    }
+  }
+
+  doubts.retain(doubt => not doubt.checks.is_empty())
+  doubts.sort_by(doubt => doubt.rule.line)
+  doubts
+}
+
+fn noted_and_undecided(findings: Findings) -> List<Rule> {
+  findings.book.facts.flat_map(
+    fact => fact.rules.filter(rule => rule.note is not none and is_undecided(rule, findings))
+  )
+}
+
+fn is_undecided(rule: Rule, findings: Findings) -> Bool {
+  findings.rule_way(rule, true) != :reached and findings.rule_way(rule, false) != :reached
+}
+
+// Returns for each fact whether it's undecided, and has an undecided rule that hangs on the check.
+fn facts_hanging_on(check: Size, findings: Findings) -> List<Bool> {
+  proved require findings.is_complete()
+  claim result.size == findings.book.facts.size
+  claim every at, hangs in result {
+    hangs == fact_hangs_on(findings.book, findings.answers, at, check)
+  }
+
+  var hanging = List<Bool>()
+  for at, fact in findings.book.facts {
+    hangs = findings.status(at) == :undecided
+      and fact.rules.any(rule => hangs_on(rule, check, hanging) and is_undecided(rule, findings))
+    hanging.push(hangs)
+  }
+
+  hanging
+}
+
+// `hanging` says which facts hang on the check.
+fn hangs_on(rule: Rule, check: Size, hanging: [Bool]) -> Bool {
+  rule.conditions.any(condition => match condition.subject {
+    :check(named, _) => named == check
+    :fact(fact) => hanging[fact]
+  })
+}
