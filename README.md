@@ -103,6 +103,13 @@ anything is asked, a file is refused, with the line and column, for:
   both a fact and `not` that fact. Conflicts that run through other rules aren't looked for, so
   `strip if dead_board and powers_on` is accepted, though it can never hold.
 
+Conditions are judged one at a time, even two on the same check. With `strip if old and wet` and
+`strip if old and not wet`, an old laptop is stripped either way. Yet `wet` is asked for, and a
+"can't tell" sends the laptop to a repairer. The remedy is to drop a condition that makes no
+difference to the outcome, here by writing `strip if old`. That goes for a fact's rules too: in
+examples/laptops.rules a blank screen is a `bad_screen` whatever `monitor` shows, since a laptop with
+no picture on the monitor is stripped anyway.
+
 ## What's proved, and what's tested
 
 The proofs hold for any loaded rules and any answers. They start from the rules as they were loaded,
@@ -111,8 +118,8 @@ and stop before a result is put into words. src/meaning.stet defines their terms
 Conditions are judged one at a time. A verdict is *within reach* if it would be shown were each
 unanswered check to go the way that each condition needs, even if two of them need opposite answers.
 So it isn't proved, or always true, that a check could change the verdict, that an outcome named by
-`why` or "Still possible" could really be right, or that a repairer is really needed. NOTES.md has
-an example.
+`why` or "Still possible" could really be right, or that a repairer is really needed. The section
+above has an example.
 
 **The next step**
 

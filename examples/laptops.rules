@@ -27,7 +27,7 @@ dead_board if not powers_on and liquid
 dead_board if powers_on and screen is blank and not monitor
 
 bad_screen if powers_on and screen is cracked
-bad_screen if powers_on and screen is blank and monitor
+bad_screen if powers_on and screen is blank
 
 costly_fault if bad_screen
 costly_fault if casing is broken

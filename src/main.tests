@@ -243,6 +243,22 @@ test "a repairer is told of an unknown check that only a lower outcome needs" wi
   })
 }
 
+test "a 2017 laptop with a blank screen is stripped at once" with scenarios {
+  with_example(() => {
+    output = run_command("rules", input: "no\nsound\nno\n2017\nyes\nblank\n").stdout
+    expect output.contains("]> blank\n\nVerdict: strip\n")
+  })
+}
+
+test "a newer laptop with a blank screen is repaired only if a monitor shows a picture"
+    with scenarios {
+  (monitor, verdict) = each(("yes", "repair"), ("no", "strip"))
+  with_example(() => {
+    output = run_command("rules", input: "no\nsound\nno\n2021\nyes\nblank\nno\n{monitor}\n").stdout
+    expect output.contains("monitor [yes/no/?]> {monitor}\n\nVerdict: {verdict}\n")
+  })
+}
+
 test "piped answers are echoed, without what a terminal would act on" with scenarios {
   with_example(() => {
     output = run_command("rules", input: concat(["\u{1b}[2J", [0xff], "\r\nyes\r\n"])).stdout
