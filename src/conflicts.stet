@@ -1,6 +1,8 @@
 // Finds where a rule's own conditions can't all be met. It doesn't look into other rules.
 import ./rulebook { Check, Condition, Scale, Test }
 
+part proofs/conflicts
+
 spec fn allows(scale: Scale, reading: Int) -> Bool {
   match scale {
     :yes_no => reading == 0 or reading == 1
@@ -97,10 +99,33 @@ pub fn first_conflict(conditions: [Condition], checks: [Check]) -> Size? {
 
   var left = Map<Size, Candidates>(), needed = Map<Size, Bool>()
   for at, condition in conditions {
+    invariant can_be_met(conditions, at, checks)
+    invariant every check, candidates in left {
+      every reading: Int {
+        candidates.has(reading) == fits(conditions, at, checks, check, reading)
+      }
+    }
+
+    invariant every done in conditions[..at] {
+      match done.subject {
+        :check(check, _) => left.has(check)
+        :fact(fact) => needed.get(fact) == done.expected
+      }
+    }
+
+    invariant every fact, expected in needed {
+      any done in conditions[..at] { done.subject == :fact(fact) and done.expected == expected }
+    }
+
+    proof one_more_condition(conditions, at, checks)
     match condition.subject {
       :check(check, test) => {
         edit candidates = left.get_or_insert(check, Candidates(checks[check].scale))
         candidates.narrow(test, condition.expected)
+        prove every reading: Int {
+          candidates.has(reading) == fits(conditions, at + 1, checks, check, reading)
+        }
+
         if candidates.is_empty() { return at }
       }
       :fact(fact) => {

@@ -18,6 +18,14 @@ spec fn is_unknown_behind(book: Rulebook, answers: Answers, rule: Rule, check: S
     and rule_hangs_on(book, answers, book.facts.size, rule, check)
 }
 
+// Of the first `count` checks, the doubt has just the can't tells that it hangs on, in order.
+spec fn has_unknowns_below(book: Rulebook, answers: Answers, doubt: Doubt, count: Int) -> Bool {
+  (every check: Size {
+    doubt.checks.has(check)
+      == (check < count and is_unknown_behind(book, answers, doubt.rule, check))
+  }) and every at in 1..doubt.checks.size { doubt.checks[at - 1] < doubt.checks[at] }
+}
+
 pub fn find(findings: Findings) -> List<Doubt> {
   spec book = findings.book
   spec answers = findings.answers
@@ -37,22 +45,29 @@ pub fn find(findings: Findings) -> List<Doubt> {
 
   claim every at in 1..result.size { result[at - 1].rule.line <= result[at].rule.line }
 
-  // Each has just the can't tells that it hangs on, in the rulebook's order, which is quickest
-  // first.
-  claim every doubt in result {
-    (every check: Size {
-      doubt.checks.has(check) == is_unknown_behind(book, answers, doubt.rule, check)
-    }) and every at in 1..doubt.checks.size { doubt.checks[at - 1] < doubt.checks[at] }
-  }
+  // Each has all of its can't tells, in the rulebook's order, which is quickest first.
+  claim every doubt in result { has_unknowns_below(book, answers, doubt, book.checks.size) }
 
   var doubts = noted_and_undecided(findings).map(rule => Doubt { rule, checks: [] })
   if doubts.is_empty() { return doubts }
+  spec rules = doubts.map(doubt => doubt.rule)
 
   // Taking one check at a time saves keeping a set of them for every fact.
   for check in 0..findings.book.checks.size {
+    invariant doubts.size == rules.size
+    invariant every at, doubt in doubts {
+      doubt.rule == rules[at] and has_unknowns_below(book, answers, doubt, check)
+    }
+
     if findings.answers.get(check) != :cant_tell { continue }
     hanging = facts_hanging_on(check, findings)
-    for edit doubt in doubts {
+    for done, edit doubt in doubts {
+      invariant doubts.size == rules.size
+      invariant every at, each in doubts {
+        each.rule == rules[at]
+          and has_unknowns_below(book, answers, each, if at < done { check + 1 } else { check })
+      }
+
       if hangs_on(doubt.rule, check, hanging) { doubt.checks.push(check) }
     }
   }
@@ -63,12 +78,19 @@ pub fn find(findings: Findings) -> List<Doubt> {
 }
 
 fn noted_and_undecided(findings: Findings) -> List<Rule> {
+  proved require findings.is_complete()
+  claim every rule: Rule {
+    result.has(rule) == is_noted_and_undecided(findings.book, findings.answers, rule)
+  }
+
   findings.book.facts.flat_map(
     fact => fact.rules.filter(rule => rule.note is not none and is_undecided(rule, findings))
   )
 }
 
 fn is_undecided(rule: Rule, findings: Findings) -> Bool {
+  claim result == is_undecided_rule(findings.book, findings.answers, findings.facts.size, rule)
+
   findings.rule_way(rule, true) != :reached and findings.rule_way(rule, false) != :reached
 }
 
@@ -82,6 +104,12 @@ fn facts_hanging_on(check: Size, findings: Findings) -> List<Bool> {
 
   var hanging = List<Bool>()
   for at, fact in findings.book.facts {
+    invariant hanging.size == at
+    invariant every done, each in hanging {
+      each == fact_hangs_on(findings.book, findings.answers, done, check)
+    }
+
+    proof meaning.later_facts_are_unused(findings.book, findings.answers, at)
     hangs = findings.status(at) == :undecided
       and fact.rules.any(rule => hangs_on(rule, check, hanging) and is_undecided(rule, findings))
     hanging.push(hangs)
