@@ -1,5 +1,5 @@
 // Finds the rules whose notes an ending has to show, as a "can't tell" leaves them undecided.
-import ./meaning { fact_hangs_on, is_undecided_rule, rule_hangs_on }
+import ./meaning { fact_hangs_on, is_undecided_rule, is_unknown_behind }
 import ./reasoning { Answers, Findings }
 import ./rulebook { Rule, Rulebook }
 
@@ -12,17 +12,11 @@ spec fn is_noted_and_undecided(book: Rulebook, answers: Answers, rule: Rule) -> 
     and is_undecided_rule(book, answers, book.facts.size, rule)
 }
 
-spec fn is_unknown_behind(book: Rulebook, answers: Answers, rule: Rule, check: Size) -> Bool {
-  check < book.checks.size
-    and answers.get(check) == :cant_tell
-    and rule_hangs_on(book, answers, book.facts.size, rule, check)
-}
-
 // Of the first `count` checks, the doubt has just the can't tells that it hangs on, in order.
 spec fn has_unknowns_below(book: Rulebook, answers: Answers, doubt: Doubt, count: Int) -> Bool {
   (every check: Size {
     doubt.checks.has(check)
-      == (check < count and is_unknown_behind(book, answers, doubt.rule, check))
+      == (check < count and is_unknown_behind(book, answers, book.facts.size, doubt.rule, check))
   }) and every at in 1..doubt.checks.size { doubt.checks[at - 1] < doubt.checks[at] }
 }
 
@@ -38,7 +32,7 @@ pub fn find(findings: Findings) -> List<Doubt> {
 
   claim every rule: Rule, check: Size {
     if is_noted_and_undecided(book, answers, rule)
-        and is_unknown_behind(book, answers, rule, check) {
+        and is_unknown_behind(book, answers, book.facts.size, rule, check) {
       any doubt in result { doubt.rule == rule }
     }
   }
@@ -47,6 +41,18 @@ pub fn find(findings: Findings) -> List<Doubt> {
 
   // Each has all of its can't tells, in the rulebook's order, which is quickest first.
   claim every doubt in result { has_unknowns_below(book, answers, doubt, book.checks.size) }
+
+  // No note is left out if making the checks that the volunteer couldn't would settle its rule.
+  claim every rule: Rule, other: Answers {
+    if is_noted_and_undecided(book, answers, rule)
+        and meaning.revises_unknowns(answers, other)
+        and not is_undecided_rule(book, other, book.facts.size, rule) {
+      any doubt in result { doubt.rule == rule }
+    }
+  } by {
+    meaning.settled_rule_hangs(book, answers, other, book.facts.size, rule, true)
+    meaning.settled_rule_hangs(book, answers, other, book.facts.size, rule, false)
+  }
 
   var doubts = noted_and_undecided(findings).map(rule => Doubt { rule, checks: [] })
   if doubts.is_empty() { return doubts }

@@ -34,6 +34,8 @@ fn build(statements: [Statement], lines: scan.LineIndex) -> Rulebook {
     keeps_ties(result.checks, collect(statements).checks.values(), (a, b) => a.cost < b.cost)
   }
 
+  claim if succeeds { can_all_hold(result.facts, result.checks) }
+
   defined = collect(statements)
   defined.check_uses()
   defined.check_outcomes()
@@ -140,11 +142,28 @@ fn Definitions.check_outcomes(self) {
   }
 }
 
+spec fn can_all_hold(facts: [Fact], checks: [Check]) -> Bool {
+  every fact in facts {
+    every rule in fact.rules {
+      conflicts.can_be_met(rule.conditions, rule.conditions.size, checks)
+    }
+  }
+}
+
 // A rule that can never hold most often has an `and` where its writer meant "or".
 fn Definitions.check_conflicts(self, facts: [Fact], checks: [Check]) {
+  claim succeeds == can_all_hold(facts, checks)
+
   var found = List<Mistake>()
-  for fact in facts {
+  for done, fact in facts {
+    invariant found.is_empty() == can_all_hold(facts[..done], checks)
+
     for position, rule in fact.rules {
+      invariant found.is_empty()
+        == (can_all_hold(facts[..done], checks) and every each in fact.rules[..position] {
+          conflicts.can_be_met(each.conditions, each.conditions.size, checks)
+        })
+
       conflict = conflicts.first_conflict(rule.conditions, checks) else continue
       phrase = @rules[fact.name][position].phrases[conflict]
       message = "`{phrase.text}` can't be met along with the conditions before it: "

@@ -236,3 +236,22 @@ pub spec fn fact_hangs_on(book: Rulebook, answers: Answers, fact: Int, check: Si
         and rule_hangs_on(book, answers, fact, rule, check)
     }
 }
+
+// `other` is these answers, but that any of the can't tells may have been changed.
+pub spec fn revises_unknowns(answers: Answers, other: Answers) -> Bool {
+  every check: Size {
+    answers.get(check) == :cant_tell or other.get(check) == answers.get(check)
+  }
+}
+
+pub spec fn is_unknown_behind(
+  book: Rulebook,
+  answers: Answers,
+  user: Int,
+  rule: Rule,
+  check: Size,
+) -> Bool {
+  check < book.checks.size
+    and answers.get(check) == :cant_tell
+    and rule_hangs_on(book, answers, user, rule, check)
+}

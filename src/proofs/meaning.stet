@@ -241,3 +241,171 @@ pub proof fn verdict_is_unique(book: Rulebook, answers: Answers) {
     fact_is_settled(book, answers, outcome.fact, true)
   }
 }
+
+// --- An undecided rule that changing the can't tells would settle hangs on one of them.
+
+spec fn is_among_checks(book: Rulebook, rule: Rule) -> Bool {
+  every each in rule.conditions {
+    if each.subject is :check(check, _) { check < book.checks.size }
+  }
+}
+
+proof fn shown_fact_stays(
+  book: Rulebook,
+  answers: Answers,
+  other: Answers,
+  fact: Int,
+  holds: Bool,
+) {
+  require revises_unknowns(answers, other)
+  claim if shows_fact(book, answers, :already, fact, holds) {
+    shows_fact(book, other, :already, fact, holds)
+  }
+
+  decreases (max(fact, 0), 1)
+
+  if 0 <= fact < book.facts.size {
+    prove every rule in book.facts[fact].rules {
+      if shows_rule(book, answers, :already, fact, rule, holds) {
+        shows_rule(book, other, :already, fact, rule, holds)
+      }
+    } by {
+      shown_rule_stays(book, answers, other, fact, rule, holds)
+    }
+  }
+}
+
+proof fn shown_rule_stays(
+  book: Rulebook,
+  answers: Answers,
+  other: Answers,
+  user: Int,
+  rule: Rule,
+  holds: Bool,
+) {
+  require revises_unknowns(answers, other)
+  claim if shows_rule(book, answers, :already, user, rule, holds) {
+    shows_rule(book, other, :already, user, rule, holds)
+  }
+
+  decreases (max(user, 0), 0)
+
+  prove every each in rule.conditions {
+    if shows_condition(book, answers, :already, user, each, holds) {
+      shows_condition(book, other, :already, user, each, holds)
+    }
+  } by {
+    if each.subject is :fact(fact) and fact < user {
+      shown_fact_stays(book, answers, other, fact, holds == each.expected)
+    }
+  }
+}
+
+proof fn fact_is_one_way(book: Rulebook, answers: Answers, fact: Int) {
+  claim not (shows_fact(book, answers, :already, fact, true)
+    and shows_fact(book, answers, :already, fact, false))
+
+  shown_fact_is_in_reach(book, answers, fact, true)
+  fact_is_settled(book, answers, fact, true)
+}
+
+pub proof fn settled_rule_hangs(
+  book: Rulebook,
+  answers: Answers,
+  other: Answers,
+  user: Int,
+  rule: Rule,
+  holds: Bool,
+) {
+  require revises_unknowns(answers, other), is_among_checks(book, rule)
+  claim if shows_rule(book, other, :already, user, rule, holds)
+      and not shows_rule(book, answers, :already, user, rule, holds) {
+    is_undecided_rule(book, answers, user, rule)
+      and any check: Size { is_unknown_behind(book, answers, user, rule, check) }
+  }
+
+  decreases (max(user, 0), 1)
+
+  shown_rule_stays(book, answers, other, user, rule, not holds)
+  prove every each in rule.conditions {
+    not (shows_condition(book, other, :already, user, each, true)
+      and shows_condition(book, other, :already, user, each, false))
+  } by {
+    condition_is_one_way(book, other, user, each)
+  }
+
+  prove every each in rule.conditions {
+    if shows_condition(book, other, :already, user, each, holds)
+        and not shows_condition(book, answers, :already, user, each, holds) {
+      any check: Size { is_unknown_behind(book, answers, user, rule, check) }
+    }
+  } by {
+    settled_condition_hangs(book, answers, other, user, rule, each, holds)
+  }
+}
+
+proof fn settled_condition_hangs(
+  book: Rulebook,
+  answers: Answers,
+  other: Answers,
+  user: Int,
+  rule: Rule,
+  condition: Condition,
+  holds: Bool,
+) {
+  require revises_unknowns(answers, other),
+    is_among_checks(book, rule),
+    rule.conditions.has(condition)
+  require shows_condition(book, other, :already, user, condition, holds),
+    not shows_condition(book, answers, :already, user, condition, holds)
+  claim any check: Size { is_unknown_behind(book, answers, user, rule, check) }
+  decreases (max(user, 0), 0)
+
+  match condition.subject {
+    :check(check, _) => { prove is_unknown_behind(book, answers, user, rule, check) }
+    :fact(fact) => {
+      settled_fact_hangs(book, answers, other, fact, holds == condition.expected)
+      prove every check: Size {
+        if check < book.checks.size
+            and answers.get(check) == :cant_tell
+            and fact_hangs_on(book, answers, fact, check) {
+          is_unknown_behind(book, answers, user, rule, check)
+        }
+      }
+    }
+  }
+}
+
+proof fn settled_fact_hangs(
+  book: Rulebook,
+  answers: Answers,
+  other: Answers,
+  fact: Int,
+  holds: Bool,
+) {
+  require revises_unknowns(answers, other)
+  require shows_fact(book, other, :already, fact, holds),
+    not shows_fact(book, answers, :already, fact, holds)
+  claim any check: Size {
+    check < book.checks.size
+      and answers.get(check) == :cant_tell
+      and fact_hangs_on(book, answers, fact, check)
+  }
+
+  decreases (max(fact, 0), 2)
+
+  shown_fact_stays(book, answers, other, fact, not holds)
+  fact_is_one_way(book, other, fact)
+  prove has_status(book, answers, fact, :undecided)
+  if book.facts[fact].rules.first_where(
+    each => shows_rule(book, other, :already, fact, each, holds)
+      and not shows_rule(book, answers, :already, fact, each, holds)
+  ) is some(rule) {
+    settled_rule_hangs(book, answers, other, fact, rule, holds)
+    prove every check: Size {
+      if rule_hangs_on(book, answers, fact, rule, check) {
+        fact_hangs_on(book, answers, fact, check)
+      }
+    }
+  }
+}
