@@ -111,9 +111,6 @@ fn facts_hanging_on(check: Size, findings: Findings) -> List<Bool> {
   var hanging = List<Bool>()
   for at, fact in findings.book.facts {
     invariant hanging.size == at
-    invariant every done, each in hanging {
-      each == fact_hangs_on(findings.book, findings.answers, done, check)
-    }
 
     proof meaning.later_facts_are_unused(findings.book, findings.answers, at)
     hangs = findings.status(at) == :undecided

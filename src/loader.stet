@@ -156,8 +156,6 @@ fn Definitions.check_conflicts(self, facts: [Fact], checks: [Check]) {
 
   var found = List<Mistake>()
   for done, fact in facts {
-    invariant found.is_empty() == can_all_hold(facts[..done], checks)
-
     for position, rule in fact.rules {
       invariant found.is_empty()
         == (can_all_hold(facts[..done], checks) and every each in fact.rules[..position] {

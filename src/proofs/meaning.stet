@@ -326,7 +326,6 @@ pub proof fn settled_rule_hangs(
 
   decreases (max(user, 0), 1)
 
-  shown_rule_stays(book, answers, other, user, rule, not holds)
   prove every each in rule.conditions {
     not (shows_condition(book, other, :already, user, each, true)
       and shows_condition(book, other, :already, user, each, false))
@@ -361,18 +360,8 @@ proof fn settled_condition_hangs(
   claim any check: Size { is_unknown_behind(book, answers, user, rule, check) }
   decreases (max(user, 0), 0)
 
-  match condition.subject {
-    :check(check, _) => { prove is_unknown_behind(book, answers, user, rule, check) }
-    :fact(fact) => {
-      settled_fact_hangs(book, answers, other, fact, holds == condition.expected)
-      prove every check: Size {
-        if check < book.checks.size
-            and answers.get(check) == :cant_tell
-            and fact_hangs_on(book, answers, fact, check) {
-          is_unknown_behind(book, answers, user, rule, check)
-        }
-      }
-    }
+  if condition.subject is :fact(fact) {
+    settled_fact_hangs(book, answers, other, fact, holds == condition.expected)
   }
 }
 
@@ -396,16 +385,10 @@ proof fn settled_fact_hangs(
 
   shown_fact_stays(book, answers, other, fact, not holds)
   fact_is_one_way(book, other, fact)
-  prove has_status(book, answers, fact, :undecided)
   if book.facts[fact].rules.first_where(
     each => shows_rule(book, other, :already, fact, each, holds)
       and not shows_rule(book, answers, :already, fact, each, holds)
   ) is some(rule) {
     settled_rule_hangs(book, answers, other, fact, rule, holds)
-    prove every check: Size {
-      if rule_hangs_on(book, answers, fact, rule, check) {
-        fact_hangs_on(book, answers, fact, check)
-      }
-    }
   }
 }
