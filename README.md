@@ -107,8 +107,8 @@ Conditions are judged one at a time, even two on the same check. With `strip if 
 `strip if old and not wet`, an old laptop is stripped either way. Yet `wet` is asked for, and a
 "can't tell" sends the laptop to a repairer. The remedy is to drop a condition that makes no
 difference to the outcome, here by writing `strip if old`. That goes for a fact's rules too: in
-examples/laptops.rules a blank screen is a `bad_screen` whatever `monitor` shows, since a laptop with
-no picture on the monitor is stripped anyway.
+examples/laptops.rules a blank screen is a `bad_screen` whatever `monitor` shows, since a laptop
+with no picture on the monitor is stripped anyway.
 
 ## What's proved, and what's tested
 
@@ -120,6 +120,13 @@ unanswered check to go the way that each condition needs, even if two of them ne
 So it isn't proved, or always true, that a check could change the verdict, that an outcome named by
 `why` or "Still possible" could really be right, or that a repairer is really needed. The section
 above has an example.
+
+**A rule that can never hold**
+
+- A rule is refused as impossible just when some check allows no answer that meets all of the rule's
+  conditions on it, or it needs a fact both ways. The condition that's picked is the first that
+  can't be met along with those before it. Reading the conditions from the text, and the line and
+  column that are reported, are only tested.
 
 **The next step**
 
@@ -157,12 +164,20 @@ above has an example.
 - Each rule picked for `why` is undecided and needs the check, and the verdict that it names is
   within reach. That the rules join up into a chain is only tested.
 
-**Only tested** are also reading the rules file, the loop that puts each step to the volunteer, the
-exit code, the list after "You couldn't tell", and the printed text. Besides examples, the tests
-generate rules files with choices, numbers, negations and equal times, and hold a generated
-conversation about each. Its prompts, verdicts, reasons, `why`, `answers` and "Withdrawn:" are
-compared with a plain model that shares no code with the program (src/conversations.tests). Those
-files have at most six checks, so test/large.sh runs two very large ones. That the program never
-panics isn't proved.
+**Not ruled out**
+
+- The rules picked for "Not ruled out" are just those that are undecided, have a note and hang on a
+  "can't tell", so none has failed. They're in the order of their lines, and each has just the
+  "can't tell" checks that it hangs on, quickest first.
+- If changing the "can't tell" answers could settle an undecided rule that has a note, it's picked.
+  That every ending prints the picked rules, once each, is only tested.
+
+**Only tested** are also the rest of reading the rules file, such as refusing a line that's cut off
+from its rule, the loop that puts each step to the volunteer, the exit code, the list after "You
+couldn't tell", and the printed text. Besides examples, the tests generate rules files with choices,
+numbers, negations and equal times, and hold a generated conversation about each. Its prompts,
+verdicts, reasons, "Not ruled out", `why`, `answers` and "Withdrawn:" are compared with a plain
+model that shares no code with the program (src/conversations.tests). Those files have at most six
+checks, so test/large.sh runs some very large ones. That the program never panics isn't proved.
 
 **Checked on every load** is that the checks are in order of time, and that the rules have no circle.
