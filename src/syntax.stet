@@ -7,7 +7,8 @@ import ./rulebook { Check, Comparison, Scale }
 // A word of the file, and its byte offset, for a message about it.
 pub data Word { text: Text, at: Size }
 
-// `screen`, `screen is cracked` or `memory >= 8`, any of which may be negated.
+// `screen`, `screen is cracked` or `memory >= 8`, any of which may be negated. `at` is where it
+// starts, which is before its name if it has a `not`.
 pub data Phrase {
   name: Word,
   compared: (Comparison, Word)?,

@@ -36,7 +36,7 @@ awk 'BEGIN { for (i = 1; i <= 2000; i++) print "c" i " [yes/no/?]> no" }' > expe
 grep '> no$' out | diff expected -
 grep -q '^Verdict: reuse' out
 
-# One line that rules out each of 100,000 numbers, from the top down. Only the last leaves no answer.
+# One line that rules out 100,000 numbers in turn, until one or none is left.
 {
   header
   echo 'check n 1s "Q?" from 1 to 100000'
