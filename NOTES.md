@@ -3,7 +3,7 @@
 ## Rules that must always hold
 
 1. I'm never asked for a check that I have an answer on record for, even if it's "can't tell".
-   An answer that I take back may be asked for again.
+   An answer that I take back, or that today's rules set aside, may be asked for again.
 2. I'm never asked for a check for a rule that has already failed, or that can't help to reach a
    verdict. Conditions are judged one at a time, even two on the same check, as README.md explains.
 3. Of the checks that still matter, I'm asked for the quickest.
@@ -17,6 +17,11 @@
 8. A rule is refused as impossible just when its own conditions can't all be met.
 9. No ending leaves out the note of a rule that my "can't tell" left undecided, or lists one as not
    ruled out that has failed.
+10. Once I've seen the reply to an answer, it stays on the laptop's record until it's replaced or
+    taken back, even through a crash, a second terminal or the wrong rules file.
+11. Under the same rules, stopping and carrying on gives the same questions and ending as never
+    stopping.
+12. The list says of each laptop just what opening it would, and changes nothing.
 
 ## Other rules that a user would notice
 
@@ -52,3 +57,13 @@
 - If a change makes another check the quickest, the question that was waiting is put aside, and
   comes back if it still matters.
 - `quit` and the end of the input leave, as `done` does.
+- A record's word counts if it could be typed as the answer, so `Y` and `unsure` do. It's never
+  respelled, since other rules may read it differently.
+- A record may have CR LF, a byte-order mark, extra spaces or no last line break, which the next
+  save tidies. A blank line, a capital in a name, a control character and bytes that aren't UTF-8
+  are refused. Only the first mistake in a record is reported.
+- Taking back an answer that replaced a line that was set aside doesn't bring that line back.
+- A laptop has no record until its first answer, and an empty one once its last is taken back. A
+  record whose lines are all set aside isn't empty, and is listed.
+- A mistake in the command line or the rules is reported before the folder is made or read.
+- A tag that begins with `-` has to be joined to its option, as in `--laptop=-a1`.
