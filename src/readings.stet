@@ -49,6 +49,11 @@ pub fn show(scale: Scale, answer: Answer) -> Text {
   }
 }
 
+// The answer in one word, for a record.
+pub fn word(scale: Scale, answer: Answer) -> Text {
+  if answer == :cant_tell { "?" } else { show(scale, answer) }
+}
+
 // What may be typed, for a prompt.
 pub fn hint(scale: Scale) -> Text {
   match scale {

@@ -228,13 +228,17 @@ fn parse_note(edit input: Scanner) -> Text? {
   }
 }
 
+pub fn is_spelled_as_name(word: Str) -> Bool {
+  word.bytes.all(c => c is 'a'..='z' | '0'..='9' | '_')
+}
+
 fn parse_name(edit input: Scanner) -> Word {
   word = parse_word(edit input, "a name")
   if keywords.has(word.text) {
     fail input.error_at(word.at, "expected a name, not `{word.text}`")
   }
 
-  if not word.text.bytes.all(c => c is 'a'..='z' | '0'..='9' | '_') {
+  if not is_spelled_as_name(word.text) {
     fail input.error_at(word.at, "`{word.text}` isn't a name: use lower-case letters, digits and _")
   }
 
