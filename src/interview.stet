@@ -9,9 +9,11 @@ import ./rulebook { Check, Rulebook }
 import ./why
 
 // The answers are all that's remembered. Everything else is worked out from them when it's needed.
-pub type Interview { pub readonly book: Rulebook, pub readonly answers: Answers = Map() }
+pub type Interview { pub readonly book: Rulebook, pub readonly answers: Answers }
 
-pub fn Interview.new(take book: Rulebook) -> Interview { Interview { book } }
+pub fn Interview.new(take book: Rulebook, take answers: Answers = Map()) -> Interview {
+  Interview { book, answers }
+}
 
 pub fn Interview.step(self) -> Step { reasoning.next_step(@book, @answers) }
 

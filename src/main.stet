@@ -5,19 +5,30 @@ import scan
 import system
 import ./interview { Interview }
 import ./loader
+import ./review
 import ./rulebook { Rulebook }
+import ./shelf
 
 const exit_no_verdict: u8 = 1
 const exit_error: u8 = 2
 const exit_stopped: u8 = 3
 
+type TypedTag = Text where shelf.is_tag(it), "has to be 1 to 40 ASCII letters, digits, - or _"
+
 // Decides what to do with a donated laptop, by asking only for the checks that matter.
 data Options {
-  rules: cli.File,  // the repairers' rules
-  check: Bool,      // only look for mistakes in the rules
+  rules: cli.File,     // the repairers' rules
+  check: Bool,         // only look for mistakes in the rules
+  records: cli.File?,  // the folder that keeps each laptop's answers
+  laptop: TypedTag?,   // start or carry on with this laptop
 }
+  where records is none or not check, "--records doesn't go with --check",
+    records is none or laptop is not none, "--records needs --laptop",
+    records is not none or laptop is none, "--laptop needs --records"
 
-Options is cli.Cli { rules as "RULES" }
+Options is cli.Cli {
+  rules as "RULES", records as "--records FOLDER", laptop as "--laptop TAG"
+}
 
 fn summary(book: Rulebook) -> Text {
   outcomes = book.outcomes.size.with_noun("outcome", "outcomes")
@@ -42,11 +53,14 @@ fn read_reply(edit input: io.Reader, prompt: Str) -> Text? {
   line
 }
 
-fn triage(take book: Rulebook) -> u8 {
-  var interview = Interview(book), input = io.stdin()
+// `keep` is called after each line, and before the reply to it is printed.
+fn triage(take interview: Interview, keep: fn(Interview) fails io.Error) -> u8 {
+  var input = io.stdin()
   io.write_stdout(interview.opening())
   while read_reply(edit input, interview.prompt()) is some(line) {
-    io.write_stdout(interview.reply(line) else break)
+    reply = interview.reply(line) else break
+    keep(interview)
+    io.write_stdout(reply)
   }
 
   match interview.step() {
@@ -59,11 +73,23 @@ fn triage(take book: Rulebook) -> u8 {
   }
 }
 
+fn triage_on_record(take book: Rulebook, folder: Path, tag: Str) -> u8 {
+  var laptop = shelf.open(folder, tag)
+  answers = laptop.record.answers(book)
+  io.write_stdout("Laptop {tag}\n{review.so_far(book, answers)}{laptop.record.set_aside(book)}\n")
+  triage(Interview(book, answers), interview => laptop.keep(interview))
+}
+
 fn run(options: Options) -> u8 {
   book = loader.load(io.read_text(options.rules.path()))
-  if not options.check { return triage(book) }
-  io.write_stdout("{summary(book)}\n")
-  0
+  if options.check {
+    io.write_stdout("{summary(book)}\n")
+    return 0
+  }
+
+  folder = options.records?.path() else return triage(Interview(book), _ => {})
+  tag = options.laptop else panic("--records needs --laptop")
+  triage_on_record(book, folder, tag.lower_ascii())
 }
 
 fn main() -> u8 {
@@ -71,6 +97,7 @@ fn main() -> u8 {
   run(options) catch failure {
     message = match failure {
       scan.ParseError(e) => "{options.rules.text()}:{e.line}:{e.column}: {e.message}"
+      shelf.BadRecord(e) => e.message
       io.Error(e) => "{e}"
     }
 

@@ -1,0 +1,309 @@
+// These tests run the real main on a simulated machine, with a folder of records.
+import server/scenarios { CommandResult, main_host, read_file, run_command, write_file }
+import ./main
+
+const rules: Str = """
+  outcome strip "Put it on the parts shelf."
+  outcome repair "Put it on the repair shelf."
+  outcome reuse "Put it in the queue for wiping."
+  check swollen 5s "Is the battery swollen?"
+  check year 20s "What year is on the label?" from 1990 to 2100
+  check screen 45s "How does the screen look?" one of good, marked, cracked
+  strip if swollen because "It's a fire risk."
+  strip if year < 2015
+  repair if screen is cracked
+  otherwise reuse
+
+  """
+
+const new_rules: Str = """
+  outcome strip "Put it on the parts shelf."
+  outcome repair "Put it on the repair shelf."
+  outcome reuse "Put it in the queue for wiping."
+  check year 20s "What year is on the label?" from 1990 to 2100
+  check screen 45s "How does the screen look?" one of good, cracked
+  strip if year < 2018
+  repair if screen is cracked
+  otherwise reuse
+
+  """
+
+fn with_rules(scene: fn()) {
+  scenarios.run(main.main, autostart: false, () => {
+    write_file("rules", rules)
+    write_file("new", new_rules)
+    scene()
+  })
+}
+
+test "a laptop is left, carried on with, and finished by a repairer" with scenarios {
+  with_rules(() => {
+    expect run_command("rules --records bench --laptop A17", input: "can't tell\ndone\n")
+      == CommandResult {
+        exit_code: 3,
+        stdout: """
+          Laptop a17
+          You haven't answered anything yet.
+
+          Type ? if you can't tell, why to see why a check matters, or help for more.
+
+          Is the battery swollen? (about 5s)
+          swollen [yes/no/?]> can't tell
+
+          What year is on the label? (about 20s)
+          year [1990 to 2100, or ?]> done
+          Stopped before a verdict.
+
+          """,
+      }
+
+    expect read_file("bench/a17.answers") == "swollen ?\n"
+    expect run_command("rules --records bench --laptop a17", input: "2021\n") == CommandResult {
+      exit_code: 1,
+      stdout: """
+        Laptop a17
+        Your answers:
+          swollen  can't tell  Is the battery swollen?
+
+        Type ? if you can't tell, why to see why a check matters, or help for more.
+
+        What year is on the label? (about 20s)
+        year [1990 to 2100, or ?]> 2021
+
+        No verdict: ask a repairer.
+        Still possible: strip, repair, reuse
+        You couldn't tell: swollen
+
+        Not ruled out:
+          Line 7, since you couldn't tell swollen. It's a fire risk.
+
+        Reasons:
+          strip is undecided.
+            Line 7 needs swollen, but you couldn't tell.
+            Line 8 needs year < 2015, but you answered 2021.
+
+        [done]> 
+
+        """,
+    }
+
+    expect run_command(
+      "rules --records bench --laptop a17",
+      input: "undo\n2016\nchange swollen no\nmarked\n",
+    )
+      == CommandResult {
+        exit_code: 0,
+        stdout: """
+          Laptop a17
+          Your answers:
+            swollen  can't tell  Is the battery swollen?
+            year     2021        What year is on the label?
+
+          Type ? if you can't tell, why to see why a check matters, or help for more.
+
+          No verdict: ask a repairer.
+          Still possible: strip, repair, reuse
+          You couldn't tell: swollen
+
+          Not ruled out:
+            Line 7, since you couldn't tell swollen. It's a fire risk.
+
+          Reasons:
+            strip is undecided.
+              Line 7 needs swollen, but you couldn't tell.
+              Line 8 needs year < 2015, but you answered 2021.
+
+          [done]> undo
+          Took back year, which was 2021. Kept your 1 other answer.
+
+          What year is on the label? (about 20s)
+          year [1990 to 2100, or ?]> 2016
+
+          No verdict: ask a repairer.
+          Still possible: strip, repair, reuse
+          You couldn't tell: swollen
+
+          Not ruled out:
+            Line 7, since you couldn't tell swollen. It's a fire risk.
+
+          Reasons:
+            strip is undecided.
+              Line 7 needs swollen, but you couldn't tell.
+              Line 8 needs year < 2015, but you answered 2016.
+
+          [done]> change swollen no
+          Changed swollen from can't tell to no. Kept your 1 other answer.
+
+          How does the screen look? (about 45s)
+          screen [good/marked/cracked/?]> marked
+
+          Verdict: reuse
+          Put it in the queue for wiping.
+
+          Reasons:
+            reuse holds, as no other outcome does.
+            strip is ruled out.
+              Line 7 needs swollen, but you answered no.
+              Line 8 needs year < 2015, but you answered 2016.
+            repair is ruled out.
+              Line 9 needs screen is cracked, but you answered marked.
+
+          [done]> 
+
+          """,
+      }
+
+    expect read_file("bench/a17.answers") == "year 2016\nswollen no\nscreen marked\n"
+  })
+}
+
+test "an answer that's set aside counts again under rules that allow it" with scenarios {
+  with_rules(() => {
+    write_file("bench/b2.answers", "swollen no\nscreen marked\nyear 2016\n")
+    expect run_command(
+      "new --records bench --laptop b2",
+      input: "undo swollen\nundo\nundo\n2019\ncracked\n",
+    )
+      == CommandResult {
+        exit_code: 0,
+        stdout: """
+          Laptop b2
+          Your answers:
+            year  2016  What year is on the label?
+          What follows:
+            strip holds
+            the verdict is strip
+          Set aside:
+            swollen no
+            screen marked
+
+          Type ? if you can't tell, why to see why a check matters, or help for more.
+
+          Verdict: strip
+          Put it on the parts shelf.
+
+          Reasons:
+            strip holds.
+              Line 6 needs year < 2018, and you answered 2016.
+
+          [done]> undo swollen
+          You haven't answered a check with that name. Type answers to list them.
+          [done]> undo
+          Took back year, which was 2016.
+          Withdrawn:
+            strip holds
+            the verdict is strip
+
+          What year is on the label? (about 20s)
+          year [1990 to 2100, or ?]> undo
+          There's no answer to take back.
+          year [1990 to 2100, or ?]> 2019
+
+          How does the screen look? (about 45s)
+          screen [good/cracked/?]> cracked
+
+          Verdict: repair
+          Put it on the repair shelf.
+
+          Reasons:
+            repair holds.
+              Line 7 needs screen is cracked, and you answered cracked.
+            strip is ruled out.
+              Line 6 needs year < 2018, but you answered 2019.
+
+          [done]> 
+
+          """,
+      }
+
+    expect read_file("bench/b2.answers") == "swollen no\nyear 2019\nscreen cracked\n"
+    expect run_command("rules --records bench --laptop b2", input: "") == CommandResult {
+      exit_code: 0,
+      stdout: """
+        Laptop b2
+        Your answers:
+          swollen  no       Is the battery swollen?
+          year     2019     What year is on the label?
+          screen   cracked  How does the screen look?
+        What follows:
+          strip is ruled out
+          repair holds
+          the verdict is repair
+
+        Type ? if you can't tell, why to see why a check matters, or help for more.
+
+        Verdict: repair
+        Put it on the repair shelf.
+
+        Reasons:
+          repair holds.
+            Line 9 needs screen is cracked, and you answered cracked.
+          strip is ruled out.
+            Line 7 needs swollen, but you answered no.
+            Line 8 needs year < 2015, but you answered 2019.
+
+        [done]> 
+
+        """,
+    }
+  })
+}
+
+test "a tag is 1 to 40 letters, digits, - or _, in lower case" with scenarios {
+  tag = each<Text>("7", "-A_z", "X".repeat(40))
+  with_rules(() => {
+    expect run_command("rules --records a/b --laptop={tag}", input: "yes\n").exit_code == 0
+    expect read_file("a/b/{tag.lower_ascii()}.answers") == "swollen yes\n"
+  })
+}
+
+fn has_folder() -> Bool { main_host().edit_disk(disk => disk.is_folder("bench")) }
+
+test "a wrong command line or rules file is refused before the folder is made" with scenarios {
+  command = each<Text>(
+    "rules --records bench --laptop ../a9",
+    "rules --records bench --laptop ''",
+    "rules --records bench --laptop 'a 9'",
+    "rules --records bench --laptop a.9",
+    "rules --records bench --laptop é9",
+    "rules --records bench --laptop {"x".repeat(41)}",
+    "rules --records bench",
+    "rules --laptop a9",
+    "rules --check --records bench",
+    "rules --check --laptop a9",
+    "rules --check --records bench --laptop a9",
+    "gone --records bench --laptop a9",
+  )
+  with_rules(() => {
+    refusal = run_command(command, input: "no\n")
+    expect refusal.exit_code == 2
+      and refusal.stdout == ""
+      and refusal.stderr.starts_with("triage: ")
+    expect not has_folder()
+  })
+}
+
+test "a record with a mistake is refused, and left untouched" with scenarios {
+  (record, message) = each(
+    ("swollen no\r\nyear\n", "2: expected a check's name and one word"),
+    ("swollen no\nyear 2020\nswollen yes", "3: swollen is answered twice"),
+  )
+  with_rules(() => {
+    write_file("bench/a30.answers", record)
+    expect run_command("rules --records bench --laptop a30", input: "undo\n")
+      == CommandResult { exit_code: 2, stderr: "triage: bench/a30.answers:{message}\n" }
+    expect read_file("bench/a30.answers") == record
+  })
+}
+
+test "a run that changes no answer writes no record" with scenarios {
+  with_rules(() => {
+    write_file("bench/a1.answers", "swollen   N\r\nhinges loose")
+    for tag in ["a1", "a2"] {
+      _ = run_command("rules --records bench --laptop {tag}", input: "why\nanswers\nmaybe\ndone\n")
+    }
+
+    expect read_file("bench/a1.answers") == "swollen   N\r\nhinges loose"
+    expect read_file("bench/a2.answers") is none
+  })
+}
