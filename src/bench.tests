@@ -1,5 +1,8 @@
 // These tests run the real main on a simulated machine, with a folder of records.
-import server/scenarios { CommandResult, main_host, read_file, run_command, write_file }
+import server/scenarios {
+  CommandResult, HostProcess, becomes_true, check_concurrent, main_host, read_file, run_command,
+  start_command, write_file,
+}
 import ./main
 
 const rules: Str = """
@@ -306,4 +309,51 @@ test "a run that changes no answer writes no record" with scenarios {
     expect read_file("bench/a1.answers") == "swollen   N\r\nhinges loose"
     expect read_file("bench/a2.answers") is none
   })
+}
+
+// --- Two terminals
+
+// Opens a17 and answers its first question, and leaves it waiting for the second.
+fn start_a17() -> HostProcess {
+  process = start_command("rules --records bench --laptop a17")
+  process.type_text("no\n")
+  expect becomes_true(1s, () => process.stdout().ends_with("year [1990 to 2100, or ?]> "))
+  process
+}
+
+test "a second run on an open laptop is refused at once, and others aren't held up" with scenarios {
+  with_rules(() => {
+    first = start_a17()
+    second = start_command("new --records ./bench/ --laptop A17", piped_input: "2012\n".bytes)
+    expect second.wait_for_exit(10ms) == 2 and second.stdout() == ""
+    expect second.stderr() == "triage: laptop a17 is already open in another terminal\n"
+    expect run_command("rules --records bench --laptop a18", input: "yes\n").exit_code == 0
+
+    first.type_text("2020\ndone\n")
+    expect first.wait_for_exit(1s) == 3
+    expect read_file("bench/a17.answers") == "swollen no\nyear 2020\n"
+  })
+}
+
+test "a killed run leaves its answers, and nothing to clear" with scenarios {
+  with_rules(() => {
+    first = start_a17()
+    first.signal(:kill)
+    _ = first.wait_for_exit(1s)
+    expect run_command("rules --records bench --laptop a17", input: "2012\n").exit_code == 0
+    expect read_file("bench/a17.answers") == "swollen no\nyear 2012\n"
+  })
+}
+
+test "two runs that start together lose no answer" with scenarios {
+  other = each("a17", "a18")
+  with_rules(
+    () => check_concurrent(
+      "rules --records bench --laptop a17",
+      "rules --records bench --laptop {other}",
+      busy: ["already open"],
+      first_input: "no\n2020\n",
+      second_input: "?\n",
+    )
+  )
 }

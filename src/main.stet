@@ -97,7 +97,7 @@ fn main() -> u8 {
   run(options) catch failure {
     message = match failure {
       scan.ParseError(e) => "{options.rules.text()}:{e.line}:{e.column}: {e.message}"
-      shelf.BadRecord(e) => e.message
+      shelf.Refusal(e) => e.message
       io.Error(e) => "{e}"
     }
 
