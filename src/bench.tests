@@ -1,7 +1,7 @@
 // These tests run the real main on a simulated machine, with a folder of records.
 import server/scenarios {
-  CommandResult, HostProcess, becomes_true, check_concurrent, main_host, read_file, run_command,
-  start_command, write_file,
+  CommandResult, HostProcess, becomes_true, check_concurrent, main_host, power_loss, read_file,
+  run_command, start_command, write_file,
 }
 import ./main
 
@@ -356,4 +356,73 @@ test "two runs that start together lose no answer" with scenarios {
       second_input: "?\n",
     )
   )
+}
+
+// --- A disk that fails
+
+test "if any one step of a save fails, there's no reply and the record is as it was"
+    with scenarios {
+  (before, line, after) = each<(Text?, Text, Text)>(
+    (none, "no", "swollen no\n"),
+    ("swollen  N\r\n", "2020", "swollen N\nyear 2020\n"),
+    ("swollen no\n", "change swollen ?", "swollen ?\n"),
+    ("swollen no\n", "undo", ""),
+  )
+  passing = each(0..8)
+  with_rules(() => {
+    if before is some(text) { write_file("bench/a17.answers", text) }
+    process = start_command("rules --records bench --laptop a17")
+    expect becomes_true(1s, () => process.stdout().ends_with("]> "))
+    main_host().edit_disk(disk => disk.failing_changes = [passing])
+    process.type_text("{line}\ndone\n")
+    exit_code = process.wait_for_exit(1s)
+
+    is_done = process.stdout().contains("]> done\n")
+    if passing is 0 | 7 { expect is_done == (passing == 7) }  // So every step is tried.
+    if is_done {
+      expect exit_code == 3 and read_file("bench/a17.answers") == after
+    } else {
+      expect exit_code == 2 and process.stdout().ends_with("]> {line}\n")
+      expect process.stderr().starts_with("triage: that wasn't saved: ")
+      expect read_file("bench/a17.answers") == before
+    }
+  })
+}
+
+test "if the disk fails for good during a save, the error says what may have happened"
+    with scenarios {
+  (passing, message, record) = each(
+    (0, "that wasn't saved", "swollen no\n"),
+    (1, "that may or may not have been saved", "swollen no\nyear 2020\n"),
+  )
+  with_rules(() => {
+    process = start_a17()
+    main_host().edit_disk(disk => disk.syncs_before_failure = passing)
+    process.type_text("2020\n")
+    expect process.wait_for_exit(1s) == 2 and process.stdout().ends_with("]> 2020\n")
+    expect process.stderr().starts_with("triage: {message}: ")
+    expect read_file("bench/a17.answers") == record
+  })
+}
+
+test "whatever fails, the record has each answer whose reply was seen" with scenarios {
+  // Each line, the start of its reply, and the record after it.
+  turns: List<(Text, Text, Text)> = [
+    ("no", "What year", "swollen no\n"),
+    ("2020", "How does", "swollen no\nyear 2020\n"),
+    ("change swollen ?", "Changed", "year 2020\nswollen ?\n"),
+    ("undo year", "Took back", "swollen ?\n"),
+  ]
+  input = turns.map(turn => "{turn.0}\n").join("")
+  with_rules(() => {
+    output =
+      simulate(() => run_command("rules --records a/bench --laptop a17", input: input)).stdout
+    power_loss()
+
+    // The one line that was being saved may be there too.
+    seen = turns.count(turn => output.contains(turn.1))
+    states = [""] + turns.map(turn => copy turn.2)
+    expect states[seen..].first_items(2).has(read_file("a/bench/a17.answers") else "")
+    expect run_command("rules --records a/bench --laptop a17").exit_code is 1 | 3
+  })
 }

@@ -54,7 +54,7 @@ fn read_reply(edit input: io.Reader, prompt: Str) -> Text? {
 }
 
 // `keep` is called after each line, and before the reply to it is printed.
-fn triage(take interview: Interview, keep: fn(Interview) fails io.Error) -> u8 {
+fn triage(take interview: Interview, keep: fn(Interview) fails io.Error | shelf.Problem) -> u8 {
   var input = io.stdin()
   io.write_stdout(interview.opening())
   while read_reply(edit input, interview.prompt()) is some(line) {
@@ -97,7 +97,7 @@ fn main() -> u8 {
   run(options) catch failure {
     message = match failure {
       scan.ParseError(e) => "{options.rules.text()}:{e.line}:{e.column}: {e.message}"
-      shelf.Refusal(e) => e.message
+      shelf.Problem(e) => e.message
       io.Error(e) => "{e}"
     }
 

@@ -7,15 +7,18 @@ pub fn is_tag(text: Str) -> Bool {
   1 <= text.size <= 40 and text.bytes.all(c => c is 'a'..='z' | 'A'..='Z' | '0'..='9' | '-' | '_')
 }
 
-// Why a laptop can't be opened, when the disk isn't at fault.
-pub data Refusal { message: Text }
+// Why a laptop can't be opened or saved.
+pub data Problem { message: Text }
 
 fn record_path(folder: Path, tag: Str) -> Path { "{folder}/{tag}.answers" }
 
+fn contents(path: Path) -> List<u8>? {
+  io.read(path) catch io.Error { reason: :missing, .. } { none }
+}
+
 fn read(path: Path) -> Record {
-  file = io.read(path) catch io.Error { reason: :missing, .. } { return Record {} }
-  records.parse(file) catch bad {
-    fail Refusal { message: "{path.display()}:{bad.number}: {bad.message}" }
+  records.parse(contents(path) else []) catch records.BadLine(bad) {
+    fail Problem { message: "{path.display()}:{bad.number}: {bad.message}" }
   }
 }
 
@@ -30,7 +33,7 @@ pub fn open(folder: Path, tag: Str) -> Laptop {
   // user, and this way it has the same permissions as the record.
   lock = io.open_to_write("{folder}/.{tag}.lock", durable: false)
   lock.lock(0s) catch io.Error { reason: :busy, .. } {
-    fail Refusal { message: "laptop {tag} is already open in another terminal" }
+    fail Problem { message: "laptop {tag} is already open in another terminal" }
   }
 
   path = record_path(folder, tag)
@@ -39,5 +42,23 @@ pub fn open(folder: Path, tag: Str) -> Laptop {
 
 // Saves what the latest line did to the answers, if anything.
 pub fn Laptop.keep(edit self, interview: Interview) {
-  if @record.catch_up(interview.book, interview.answers) { io.save(@path, @record.text()) }
+  if @record.catch_up(interview.book, interview.answers) { save(@path, @record) }
+}
+
+fn save(path: Path, record: Record) {
+  before = contents(path)
+  io.save(path, record.text()) catch e {
+    put_back(path, before) catch _ {
+      fail Problem { message: "that may or may not have been saved: {e}" }
+    }
+
+    fail Problem { message: "that wasn't saved: {e}" }
+  }
+}
+
+// A save can fail at its last sync, when the new file is already in place. This is as careful as
+// any other save, since a quicker one could lose all the earlier answers to a power cut.
+fn put_back(path: Path, before: List<u8>?) {
+  if contents(path) == before { return }
+  if before is some(file) { io.save(path, file) } else { io.remove(path) }
 }
