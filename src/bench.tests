@@ -39,6 +39,8 @@ fn with_rules(scene: fn()) {
   })
 }
 
+fn list() -> CommandResult { run_command("rules --records bench --list") }
+
 test "a laptop is left, carried on with, and finished by a repairer" with scenarios {
   with_rules(() => {
     expect run_command("rules --records bench --laptop A17", input: "can't tell\ndone\n")
@@ -90,6 +92,7 @@ test "a laptop is left, carried on with, and finished by a repairer" with scenar
         """,
     }
 
+    expect list() == CommandResult { stdout: "For a repairer:\n  a17: couldn't tell swollen\n" }
     expect run_command(
       "rules --records bench --laptop a17",
       input: "undo\n2016\nchange swollen no\nmarked\n",
@@ -275,6 +278,10 @@ test "a wrong command line or rules file is refused before the folder is made" w
     "rules --check --records bench",
     "rules --check --laptop a9",
     "rules --check --records bench --laptop a9",
+    "rules --list",
+    "rules --records bench --laptop a9 --list",
+    "rules --check --list",
+    "rules --check --records bench --list",
     "gone --records bench --laptop a9",
   )
   with_rules(() => {
@@ -311,6 +318,85 @@ test "a run that changes no answer writes no record" with scenarios {
   })
 }
 
+// --- The list
+
+fn files() -> Map<Text, List<u8>> { main_host().edit_disk(disk => copy disk.files) }
+
+test "the list groups the laptops, goes on past a bad record, and changes nothing" with scenarios {
+  with_rules(() => {
+    write_file("rules", rules.replace("otherwise reuse", "reuse if screen is good"))
+    write_file("bench/a9.answers", "swollen yes\n")
+    write_file("bench/a10.answers", "swollen no\nyear 2020\nscreen good\n")
+    write_file("bench/a10-b.answers", "swollen ?\nyear 2012\n")
+    write_file("bench/a17.answers", "year ?\nswollen ?\n")
+    write_file("bench/a18.answers", "swollen no\nyear 2020\nscreen marked\n")
+    write_file("bench/a20.answers", "swollen no\nyear 1985\nhinges loose\n")
+    write_file("bench/a30.answers", "swollen no\nyear 2020\nswollen yes\n")
+    write_file("bench/a40.answers", "")
+    write_file("bench/notes.txt", "Order more chargers.\n")
+    before = files()
+    expect list() == CommandResult {
+      exit_code: 2,
+      stdout: """
+        For a repairer:
+          a17: couldn't tell swollen, year
+          a18: every outcome is ruled out
+        Not finished:
+          a20: next is year
+        Decided:
+          a10: reuse
+          a10-b: strip
+          a9: strip
+        Unreadable:
+          a30
+
+        """,
+      stderr: "triage: bench/a30.answers:3: swollen is answered twice\n",
+    }
+
+    expect files() == before
+  })
+}
+
+test "the list skips empty records, and files with other names" with scenarios {
+  with_rules(() => {
+    _ = run_command("rules --records bench --laptop a1", input: "no\nundo\n")
+    names: List<Text> = ["A2.answers", ".answers", "a.3.answers", "a4", "a5.answers~", "a6.ANSWERS"]
+    for name in names + ["{"x".repeat(41)}.answers"] { write_file("bench/{name}", "swollen yes\n") }
+    expect list() == CommandResult { stdout: "No laptops on record.\n" }
+
+    write_file("bench/a7.answers", "hinges loose\n")
+    expect list() == CommandResult { stdout: "Not finished:\n  a7: next is swollen\n" }
+  })
+}
+
+test "a record that the disk won't give is unreadable, and isn't taken for empty" with scenarios {
+  with_rules(() => {
+    for name in ["a1.answers", "a2.answers/inside", "a3.answers"] {
+      write_file("bench/{name}", "swollen yes\n")
+    }
+
+    main_host().edit_disk(disk => disk.denied = ["bench/a1.answers"])
+    listed = list()
+    expect listed.exit_code == 2
+      and listed.stdout == "Decided:\n  a3: strip\nUnreadable:\n  a1\n  a2\n"
+    expect listed.stderr.lines() is [first, second]
+      and first.contains("a1.answers")
+      and second.contains("a2.answers")
+
+    opened = run_command("rules --records bench --laptop {each("a1", "a2")}", input: "no\n")
+    expect opened.exit_code == 2 and opened.stdout == ""
+  })
+}
+
+test "listing a missing folder is an error, and doesn't make it" with scenarios {
+  with_rules(() => {
+    expect list()
+      == CommandResult { exit_code: 2, stderr: "triage: \"bench\": no such file or folder\n" }
+    expect not has_folder()
+  })
+}
+
 // --- Two terminals
 
 // Opens a17 and answers its first question, and leaves it waiting for the second.
@@ -328,6 +414,8 @@ test "a second run on an open laptop is refused at once, and others aren't held 
     expect second.wait_for_exit(10ms) == 2 and second.stdout() == ""
     expect second.stderr() == "triage: laptop a17 is already open in another terminal\n"
     expect run_command("rules --records bench --laptop a18", input: "yes\n").exit_code == 0
+    expect list()
+      == CommandResult { stdout: "Not finished:\n  a17: next is year\nDecided:\n  a18: strip\n" }
 
     first.type_text("2020\ndone\n")
     expect first.wait_for_exit(1s) == 3
@@ -356,6 +444,17 @@ test "two runs that start together lose no answer" with scenarios {
       second_input: "?\n",
     )
   )
+}
+
+test "the list sees a record before or after a save, and never in between" with scenarios {
+  with_rules(() => {
+    write_file("bench/a17.answers", "swollen no\n")
+    check_concurrent(
+      "rules --records bench --laptop a17",
+      "rules --records bench --list",
+      first_input: "2020\n",
+    )
+  })
 }
 
 // --- A disk that fails

@@ -4,6 +4,7 @@ import printf
 import scan
 import system
 import ./interview { Interview }
+import ./listing
 import ./loader
 import ./review
 import ./rulebook { Rulebook }
@@ -21,13 +22,20 @@ data Options {
   check: Bool,         // only look for mistakes in the rules
   records: cli.File?,  // the folder that keeps each laptop's answers
   laptop: TypedTag?,   // start or carry on with this laptop
+  list: Bool,          // list the laptops on record, and where each stands
 }
   where records is none or not check, "--records doesn't go with --check",
-    records is none or laptop is not none, "--records needs --laptop",
-    records is not none or laptop is none, "--laptop needs --records"
+    records is none or (laptop is not none) != list,
+    "--records needs just one of --laptop and --list",
+    records is not none or laptop is none, "--laptop needs --records",
+    records is not none or not list, "--list needs --records"
 
 Options is cli.Cli {
   rules as "RULES", records as "--records FOLDER", laptop as "--laptop TAG"
+}
+
+fn report(message: Str) -> u8 {
+  io.report(exit_error, "triage: {system.unquoted_line(message)}")
 }
 
 fn summary(book: Rulebook) -> Text {
@@ -80,6 +88,26 @@ fn triage_on_record(take book: Rulebook, folder: Path, tag: Str) -> u8 {
   triage(Interview(book, answers), interview => laptop.keep(interview))
 }
 
+fn list(book: Rulebook, folder: Path) -> u8 {
+  var entries = List<listing.Entry>(), exit_code: u8 = 0
+  for tag in shelf.tags(folder) {
+    record = shelf.read(folder, tag) catch failure {
+      exit_code = report(match failure {
+        shelf.Problem(e) => e.message
+        io.Error(e) => "{e}"
+      })
+
+      entries.push(listing.unreadable(tag))
+      continue
+    }
+
+    if not record.words.is_empty() { entries.push(listing.judge(tag, record, book)) }
+  }
+
+  io.write_stdout(listing.render(entries))
+  exit_code
+}
+
 fn run(options: Options) -> u8 {
   book = loader.load(io.read_text(options.rules.path()))
   if options.check {
@@ -88,7 +116,7 @@ fn run(options: Options) -> u8 {
   }
 
   folder = options.records?.path() else return triage(Interview(book), _ => {})
-  tag = options.laptop else panic("--records needs --laptop")
+  tag = options.laptop else return list(book, folder)
   triage_on_record(book, folder, tag.lower_ascii())
 }
 
@@ -101,6 +129,6 @@ fn main() -> u8 {
       io.Error(e) => "{e}"
     }
 
-    io.report(exit_error, "triage: {system.unquoted_line(message)}")
+    report(message)
   }
 }

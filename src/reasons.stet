@@ -132,14 +132,29 @@ pub fn no_verdict(book: Rulebook, answers: Answers) -> Text {
   if possible.is_empty() {
     text.add("Every outcome is ruled out.\n")
   } else {
-    // A repairer may get further than the reasons do, so this covers every outcome that's open.
-    unknown =
-      cited_checks(gather(possible, findings)).filter(check => answers.get(check) == :cant_tell)
     text.add("Still possible: {possible.map(fact => copy book.facts[fact].name).join(", ")}\n")
-    text.add("You couldn't tell: {unknown.map(check => copy book.checks[check].name).join(", ")}\n")
+    text.add("You couldn't tell: {unknowns(possible, findings)}\n")
   }
 
   "{text}\n{not_ruled_out(findings)}{render(reasons, findings)}"
+}
+
+// Says in a few words why there's no verdict.
+pub fn hold_up(book: Rulebook, answers: Answers) -> Text {
+  findings = reasoning.work_out(book, answers)
+  possible = still_possible(findings)
+  if possible.is_empty() { return "every outcome is ruled out" }
+  "couldn't tell {unknowns(possible, findings)}"
+}
+
+// A repairer may get further than the reasons do, so this covers every outcome that's open.
+fn unknowns(possible: [Size], findings: Findings) -> Text {
+  proved require findings.is_complete()
+
+  cited_checks(gather(possible, findings))
+    .filter(check => findings.answers.get(check) == :cant_tell)
+    .map(check => copy findings.book.checks[check].name)
+    .join(", ")
 }
 
 // Returns the notes that a can't tell leaves open and then a blank line, or nothing if there's

@@ -7,16 +7,26 @@ pub fn is_tag(text: Str) -> Bool {
   1 <= text.size <= 40 and text.bytes.all(c => c is 'a'..='z' | 'A'..='Z' | '0'..='9' | '-' | '_')
 }
 
-// Why a laptop can't be opened or saved.
+// Why a laptop can't be read, opened or saved.
 pub data Problem { message: Text }
 
 fn record_path(folder: Path, tag: Str) -> Path { "{folder}/{tag}.answers" }
+
+// Returns the tags of the laptops that have a file.
+pub fn tags(folder: Path) -> List<Text> {
+  io.list_names(folder).filter_map(name => {
+    tag = try name.strip_suffix(".answers")
+    if is_tag(tag) and tag == tag.lower_ascii() { "{tag}" } else { none }
+  })
+}
 
 fn contents(path: Path) -> List<u8>? {
   io.read(path) catch io.Error { reason: :missing, .. } { none }
 }
 
-fn read(path: Path) -> Record {
+// This needs no lock, since a save replaces the whole file at once.
+pub fn read(folder: Path, tag: Str) -> Record {
+  path = record_path(folder, tag)
   records.parse(contents(path) else []) catch records.BadLine(bad) {
     fail Problem { message: "{path.display()}:{bad.number}: {bad.message}" }
   }
@@ -36,8 +46,7 @@ pub fn open(folder: Path, tag: Str) -> Laptop {
     fail Problem { message: "laptop {tag} is already open in another terminal" }
   }
 
-  path = record_path(folder, tag)
-  Laptop { lock, path, record: read(path) }
+  Laptop { lock, path: record_path(folder, tag), record: read(folder, tag) }
 }
 
 // Saves what the latest line did to the answers, if anything.
