@@ -17,6 +17,7 @@ pub data Turn {
   reply: Text,
   prompt: Text,
   listing: Text,  // What `answers` would print next.
+  opening: Text,  // How an interview with these answers would begin.
 }
 
 pub data Conversation { file: RulesFile, opening: Text, first_prompt: Text, turns: List<Turn> }
@@ -35,14 +36,23 @@ pub fn converse(seed: u32) -> Conversation {
     prompt = interview.prompt()
     var aside = copy interview
     listing = aside.reply("answers") else ""
-    turns.push(Turn { line, move, before, after: sheet, reply, prompt, listing })
+    turns.push(Turn {
+      line,
+      move,
+      before,
+      after: sheet,
+      reply,
+      prompt,
+      listing,
+      opening: interview.opening(),
+    })
   }
 
   Conversation { file, opening, first_prompt, turns }
 }
 
 // Chooses a line, and does to the sheet what that line should.
-fn random_move(edit rng: random.Rng, rules: Rules, edit sheet: Sheet) -> (Move, Text) {
+pub fn random_move(edit rng: random.Rng, rules: Rules, edit sheet: Sheet) -> (Move, Text) {
   asked = rules.next_check(sheet)
   if asked is some(check) and rng.chance(0.6) {
     (answer, typed) = random_answer(edit rng, check)
@@ -89,7 +99,7 @@ fn random_answer(edit rng: random.Rng, check: Check) -> (Text, Text) {
   (reading, reading)
 }
 
-fn expected_prompt(rules: Rules, sheet: Sheet) -> Text {
+pub fn expected_prompt(rules: Rules, sheet: Sheet) -> Text {
   check = rules.next_check(sheet) else return "[done]> "
   "{check.name} [{check.hint}]> "
 }
@@ -235,7 +245,7 @@ test "the reasons that are printed are true, and are enough for the verdict" (se
 }
 
 // Returns the names after "You couldn't tell".
-fn listed_unknowns(ending: Str) -> List<Text> {
+pub fn listed_unknowns(ending: Str) -> List<Text> {
   rest = ending.cut_text("\nYou couldn't tell: ").1 else return []
   rest.cut('\n').0.split(',').map(name => "{name.trim()}")
 }

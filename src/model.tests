@@ -137,3 +137,19 @@ pub fn Rules.next_check(self, sheet: Sheet) -> Check? {
 
   best
 }
+
+// --- A laptop's record, which is a sheet that may have been filled in under other rules
+
+// Returns the answers that aren't set aside.
+pub fn Rules.counted(self, record: Sheet) -> Sheet {
+  var sheet = copy record
+  sheet.retain((name, answer) => @checks.any(check => {
+    check.name == name and (answer == cant_tell or check.readings.has(answer))
+  }))
+
+  sheet
+}
+
+pub fn record_lines(record: Sheet) -> List<Text> {
+  record.map((name, answer) => "{name} {if answer == cant_tell { "?" } else { answer[..] }}\n")
+}
