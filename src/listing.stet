@@ -14,6 +14,13 @@ table Group    | heading: Str {
 pub type Entry { tag: Text, group: Group, detail: Text? }
 
 pub fn judge(tag: Str, record: Record, book: Rulebook) -> Entry {
+  // A laptop is in the group of the step that opening it would begin with.
+  claim match reasoning.next_step(book, record.answers(book)) {
+    :no_verdict => result.group == :for_repairer
+    :ask(_) => result.group == :unfinished
+    :verdict(_) => result.group == :decided
+  }
+
   answers = record.answers(book)
   match reasoning.next_step(book, answers) {
     :no_verdict => Entry { tag, group: :for_repairer, detail: reasons.hold_up(book, answers) }

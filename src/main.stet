@@ -89,6 +89,8 @@ fn triage_on_record(take book: Rulebook, folder: Path, tag: Str) -> u8 {
 }
 
 fn list(book: Rulebook, folder: Path) -> u8 {
+  claim never uses files except [files.read]
+
   var entries = List<listing.Entry>(), exit_code: u8 = 0
   for tag in shelf.tags(folder) {
     record = shelf.read(folder, tag) catch failure {

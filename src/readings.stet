@@ -51,7 +51,24 @@ pub fn show(scale: Scale, answer: Answer) -> Text {
 
 // The answer in one word, for a record.
 pub fn word(scale: Scale, answer: Answer) -> Text {
-  if answer == :cant_tell { "?" } else { show(scale, answer) }
+  // An answer that could be typed is the same answer when its word is read back.
+  claim every typed: Text {
+    if typed == typed.lower_ascii() and parse(scale, typed) == answer {
+      parse(scale, result.lower_ascii()) == answer
+    }
+  }
+
+  :reading(reading) = answer else return "?"
+  text = show(scale, answer)
+  prove if scale is :numbers(_, _) {
+    text.lower_ascii() == text and text.to_int() == reading and not ways_to_say_cant_tell.has(text)
+  } by {
+    int_reads_back(reading, 0)
+    prove text.bytes == signed_decimal(reading)
+    prove every c in text.bytes { c == '-' or '0' <= c <= '9' }
+  }
+
+  text
 }
 
 // What may be typed, for a prompt.

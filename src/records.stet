@@ -40,11 +40,41 @@ fn Record.answer_to(self, check: Check) -> Answer? {
   readings.parse(check.scale, (try @words.get(check.name)).lower_ascii())
 }
 
+// The loader refuses a file that declares a name twice.
+spec fn has_distinct_names(checks: [Check]) -> Bool {
+  every a in 0..checks.size {
+    every b in 0..checks.size { a == b or checks[a].name != checks[b].name }
+  }
+}
+
 // Returns the answers that count under these rules.
 pub fn Record.answers(self, book: Rulebook) -> Answers {
+  // Nothing counts but a check's own line, and then only if the check allows it.
+  claim every at, answer in result {
+    at < book.checks.size and @answer_to(book.checks[at]) == answer
+  }
+
+  // No line that a check allows is left out.
+  claim if has_distinct_names(book.checks) {
+    every at, check in book.checks { result.has(at) or @answer_to(check) is none }
+  }
+
   var positions = Map<Text, Size>(), answers = Answers()
-  for at, check in book.checks { positions[check.name] = at }
+  for at, check in book.checks {
+    invariant if has_distinct_names(book.checks) {
+      every done in 0..at { positions.get(book.checks[done].name) == done }
+    }
+
+    positions[check.name] = at
+  }
+
   for name, _ in @words {
+    invariant if has_distinct_names(book.checks) {
+      every at, check in book.checks {
+        _rest.has(check.name) or answers.has(at) or @answer_to(check) is none
+      }
+    }
+
     at = positions.get(name) else continue
     answers[at] = @answer_to(book.checks[at]) else continue
   }
@@ -60,11 +90,51 @@ pub fn Record.set_aside(self, book: Rulebook) -> Text {
   if lines.is_empty() { "" } else { "Set aside:\n{lines.join("")}" }
 }
 
+spec fn has_line(record: Record, check: Check, answer: Answer?) -> Bool {
+  if answer is some(given) {
+    record.words.get(check.name) == readings.word(check.scale, given)
+  } else {
+    not record.words.has(check.name)
+  }
+}
+
 // Brings the record up to date with an interview's answers, and returns whether that changed it.
 // Call it after each line that's typed, so that a new answer is the only one that goes last.
 pub fn Record.catch_up(edit self, book: Rulebook, answers: Answers) -> Bool {
+  spec was = old self
+  claim result == any at, check in book.checks { was.answer_to(check) != answers.get(at) }
+  claim result or identical(self, was)
+
+  // A line stays word for word unless its check's answer is now another one. So a line that's set
+  // aside, by whatever rules, goes only for a new answer to a check of its name.
+  claim every name: Text {
+    @words.get(name) == was.words.get(name) or any at, check in book.checks {
+      check.name == name and was.answer_to(check) != answers.get(at)
+    }
+  }
+
+  // Each check whose answer differed now has just that answer's word, or no line.
+  claim if has_distinct_names(book.checks) {
+    every at, check in book.checks {
+      was.answer_to(check) == answers.get(at) or has_line(self, check, answers.get(at))
+    }
+  }
+
   var is_changed = false
   for at, check in book.checks {
+    invariant is_changed or identical(self, was)
+    invariant is_changed
+      == any done in 0..at { was.answer_to(book.checks[done]) != answers.get(done) }
+    invariant if has_distinct_names(book.checks) {
+      every other, each in book.checks {
+        if other < at and was.answer_to(each) != answers.get(other) {
+          has_line(self, each, answers.get(other))
+        } else {
+          @words.get(each.name) == was.words.get(each.name)
+        }
+      }
+    }
+
     if @answer_to(check) == answers.get(at) { continue }
     @words.retain((name, _) => name != check.name)
     if answers.get(at) is some(answer) { @words[check.name] = readings.word(check.scale, answer) }

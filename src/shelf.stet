@@ -36,6 +36,9 @@ pub fn read(folder: Path, tag: Str) -> Record {
 pub type Laptop { lock: io.File, path: Path, pub readonly record: Record }
 
 pub fn open(folder: Path, tag: Str) -> Laptop {
+  // Otherwise another run could save an answer that this one's copy of the record doesn't have.
+  claim before read(_, _) { io.File.lock returned _ }
+
   io.make_folders(folder)
 
   // The lock has a file of its own, since each save puts a new file in the record's place. It's
@@ -55,6 +58,9 @@ pub fn Laptop.keep(edit self, interview: Interview) {
 }
 
 fn save(path: Path, record: Record) {
+  // No failure to save is swallowed.
+  claim if succeeds { io.save returned _ and io.save never failed }
+
   before = contents(path)
   io.save(path, record.text()) catch e {
     put_back(path, before) catch _ {
