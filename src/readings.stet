@@ -62,10 +62,6 @@ pub fn word(scale: Scale, answer: Answer) -> Text {
   text = show(scale, answer)
   prove if scale is :numbers(_, _) {
     text.lower_ascii() == text and text.to_int() == reading and not ways_to_say_cant_tell.has(text)
-  } by {
-    int_reads_back(reading, 0)
-    prove text.bytes == signed_decimal(reading)
-    prove every c in text.bytes { c == '-' or '0' <= c <= '9' }
   }
 
   text
