@@ -1,0 +1,57 @@
+#!/bin/sh
+# Runs $PROGRAM on a real folder of records: with a real lock and kill, and at a large size.
+set -eu
+
+cat > rules <<'END'
+outcome strip "Strip it."
+outcome reuse "Reuse it."
+check wet 5s "Is it wet?"
+check boots 30s "Does it boot?"
+strip if wet and not boots
+otherwise reuse
+END
+
+# One run answers a question and waits. A second is refused until the first is killed.
+mkfifo keys
+: > first
+"$PROGRAM" rules --records bench --laptop a1 < keys > first &
+pid=$!
+exec 3> keys
+echo yes >&3
+tries=0
+until grep -q '^boots' first; do
+  tries=$((tries + 1))
+  test "$tries" -lt 300
+  sleep 0.1
+done
+
+code=0
+echo undo | "$PROGRAM" rules --records bench --laptop a1 2> out || code=$?
+test "$code" = 2
+grep -q 'already open' out
+"$PROGRAM" rules --records bench --list > out
+printf 'Not finished:\n  a1: next is boots\n' | diff - out
+
+kill -9 "$pid"
+wait "$pid" 2> /dev/null || true
+exec 3>&-
+echo no | "$PROGRAM" rules --records bench --laptop a1 > out
+printf 'wet yes\nboots no\n' | diff - bench/a1.answers
+
+# 20,000 laptops.
+mkdir many
+awk 'BEGIN { for (i = 0; i < 20000; i++) { f = "many/a" i ".answers"; print "wet no" > f; close(f) } }'
+"$PROGRAM" rules --records many --list > out
+test "$(grep -c ': reuse$' out)" = 20000
+
+# One record of 100,000 lines, every other one of which is set aside.
+{
+  cat rules
+  awk 'BEGIN { for (i = 0; i < 100000; i += 2) print "check c" i " 1s \"Q?\"\nstrip if c" i }'
+} > wide
+awk 'BEGIN { for (i = 0; i < 100000; i++) print "c" i " no" }' > expected
+cp expected bench/a2.answers
+echo no | "$PROGRAM" wide --records bench --laptop a2 > out
+test "$(grep -c '^  c[0-9]* no$' out)" = 50000
+echo 'wet no' >> expected
+cmp expected bench/a2.answers
