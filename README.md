@@ -8,8 +8,11 @@ quickest check that an undecided rule needs, and ends with a verdict and its rea
     out/triage examples/laptops.rules           # triages one laptop
     out/triage examples/laptops.rules --check   # only looks for mistakes in the rules
 
+    out/triage examples/laptops.rules --records bench --laptop a17   # keeps a17's answers
+    out/triage examples/laptops.rules --records bench --list         # shows who is waiting
+
 It exits with 0 for a verdict, 1 if the laptop has to go to a repairer, 2 for an error such as a
-mistake in the rules, and 3 if the volunteer left early. It reads the rules file and saves nothing.
+mistake in the rules, and 3 if the volunteer left early. Without `--records`, it saves nothing.
 
 ## At the bench
 
@@ -24,7 +27,7 @@ Type the answer, or one of these. `change` and `undo` still work after the verdi
 | `undo`, `undo CHECK` | take back your latest answer, or any other |
 | `help`, `done` | list these, or leave |
 
-With the rules in the next section:
+With the rules under "Writing rules":
 
 ```text
 Is it stained or corroded? (about 5s)
@@ -58,6 +61,57 @@ asked for isn't listed.
 Not ruled out:
   Line 11, since you couldn't tell wet. A board costs too much.
 ```
+
+## Handing a laptop over
+
+`--records FOLDER --laptop TAG` keeps a laptop's answers, so that anyone can carry on with it. A tag
+is 1 to 40 ASCII letters, digits, `-` or `_`, and is put into lower case. Here a volunteer gets
+stuck, and a repairer finds the laptop in the list and finishes it:
+
+```text
+$ triage workshop.rules --records bench --laptop A17
+Laptop a17
+You haven't answered anything yet.
+…
+wet [yes/no/?]> ?
+…
+powers_on [yes/no/?]> no
+
+No verdict: ask a repairer.
+…
+[done]> done
+
+$ triage workshop.rules --records bench --list
+For a repairer:
+  a17: couldn't tell wet
+
+$ triage workshop.rules --records bench --laptop a17
+Laptop a17
+Your answers:
+  wet        can't tell  Is it stained or corroded?
+  powers_on  no          Does it turn on?
+…
+[done]> change wet no
+Changed wet from can't tell to no. Kept your 1 other answer.
+
+Verdict: repair
+```
+
+- **The record** is `FOLDER/TAG.answers`. It has an answer on each line, oldest first, such as
+  `wet ?`, and `change` and `undo` treat those like any others. A record with a line that isn't a
+  name and one word, or with a check named twice, is refused with its line and left untouched.
+- **Saving** comes before each reply. If it fails, the run stops with an error and the record is as
+  it was. If the disk fails too badly even to put it back, the error says that the last line typed
+  may or may not have been saved.
+- **One run at a time** can have a laptop open, and a second is refused. The hidden `.TAG.lock`
+  files stay in the folder, and never need clearing, even after a crash.
+- **If the rules have changed,** an answer whose check is gone or no longer allows it is shown under
+  "Set aside". It counts for nothing, `change` and `undo` don't see it, and its check may be asked
+  for. It stays in the record until a new answer to that check replaces it, and counts again under
+  rules that allow it.
+- **`--list`** judges every record by today's rules, and changes nothing. It groups the laptops as
+  "For a repairer", "Not finished", "Decided" and "Unreadable", and skips empty records and other
+  files. It exits with 0, or with 2 if a record can't be read or the folder is missing.
 
 ## Writing rules
 
@@ -102,6 +156,9 @@ anything is asked, a file is refused, with the line and column, for:
 - a rule that can never hold, as no one answer meets all of its conditions on a check, or it needs
   both a fact and `not` that fact. Conflicts that run through other rules aren't looked for, so
   `strip if dead_board and powers_on` is accepted, though it can never hold.
+
+Records are matched to checks by name alone, so **rename a check whose meaning changes.** If `wet`
+came to ask "Is it wet right now?", every old answer to `wet` would count as an answer to that.
 
 Conditions are judged one at a time, even two on the same check. With `strip if old and wet` and
 `strip if old and not wet`, an old laptop is stripped either way. Yet `wet` is asked for, and a
@@ -171,6 +228,28 @@ above has an example.
   "can't tell" checks that it hangs on, quickest first.
 - If changing the "can't tell" answers could settle an undecided rule that has a note, it's picked.
   That every ending prints the picked rules, once each, is only tested.
+
+**Records and the list**
+
+These take it that no two checks have the same name. That the loader sees to it is only tested.
+
+- The answers that count are just the record's lines whose check exists and allows the word. Their
+  order, and what's shown under "Set aside", are only tested.
+- Bringing a record up to date changes the lines of just the checks whose answers differ, to the new
+  answer or to no line. Every other line keeps its word, so one that's set aside goes only for a new
+  answer to its check. The order of the lines is only tested.
+- The word that's saved for an answer reads back as that answer. Writing the lines to a file and
+  reading them from it are only tested.
+- Opening a laptop reads its record only after taking its lock, and a save that fails is never taken
+  for one that worked. That the lock lasts for the whole run, and that each save comes before its
+  reply, are only tested.
+- The list only reads files. It puts a laptop in the group of the next step for its answers: a
+  question, a verdict or none. The words after the tag, and the order, are only tested.
+
+So the three promises about records are tested as a whole, and not proved. src/bench.tests tries a
+kill, a power cut, a failing disk and a second terminal. src/handovers.tests stops and carries on
+generated conversations, switches between generated rules files, and compares the record and the
+list with the model and with opening the laptop.
 
 **Only tested** are also the rest of reading the rules file, such as refusing a line that's cut off
 from its rule, the loop that puts each step to the volunteer, the exit code, the list after "You
