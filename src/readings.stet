@@ -77,12 +77,13 @@ pub fn hint(scale: Scale) -> Text {
 }
 
 // What may be typed, for a sentence.
-pub fn describe(scale: Scale) -> Text {
-  known = match scale {
+pub fn describe(scale: Scale) -> Text { "{describe_known(scale)}, or ? if you can't tell" }
+
+// The same, without "can't tell".
+pub fn describe_known(scale: Scale) -> Text {
+  match scale {
     :yes_no => "yes or no"
     :choices(choices) => "one of {choices.join(", ")}"
     :numbers(low, high) => "a whole number from {low} to {high}"
   }
-
-  "{known}, or ? if you can't tell"
 }

@@ -1,7 +1,7 @@
 // One laptop's answers as they're saved, and what they count for under today's rules.
 import ./readings
 import ./reasoning { Answer, Answers }
-import ./rulebook { Check, Rulebook }
+import ./rulebook { Check, Rulebook, has_distinct_names }
 import ./syntax
 
 // Each line's word by its check's name, from the oldest to the latest. A record outlives the rules
@@ -40,13 +40,6 @@ fn Record.answer_to(self, check: Check) -> Answer? {
   readings.parse(check.scale, (try @words.get(check.name)).lower_ascii())
 }
 
-// The loader refuses a file that declares a name twice.
-spec fn has_distinct_names(checks: [Check]) -> Bool {
-  every a in 0..checks.size {
-    every b in 0..checks.size { a == b or checks[a].name != checks[b].name }
-  }
-}
-
 // Returns the answers that count under these rules.
 pub fn Record.answers(self, book: Rulebook) -> Answers {
   // Nothing counts but a check's own line, and then only if the check allows it.
@@ -59,15 +52,8 @@ pub fn Record.answers(self, book: Rulebook) -> Answers {
     every at, check in book.checks { result.has(at) or @answer_to(check) is none }
   }
 
-  var positions = Map<Text, Size>(), answers = Answers()
-  for at, check in book.checks {
-    invariant if has_distinct_names(book.checks) {
-      every done in 0..at { positions.get(book.checks[done].name) == done }
-    }
-
-    positions[check.name] = at
-  }
-
+  positions = book.check_positions()
+  var answers = Answers()
   for name, _ in @words {
     invariant if has_distinct_names(book.checks) {
       every at, check in book.checks {

@@ -44,6 +44,27 @@ pub data Rulebook { checks: List<Check>, facts: List<Fact>, outcomes: List<Outco
     and is_well_founded(facts, checks.size)
     and outcomes.all(outcome => outcome.fact < facts.size)
 
+// The loader refuses a file that declares a name twice.
+pub spec fn has_distinct_names(checks: [Check]) -> Bool {
+  every a in 0..checks.size {
+    every b in 0..checks.size { a == b or checks[a].name != checks[b].name }
+  }
+}
+
+// Returns each check's position by its name.
+pub fn Rulebook.check_positions(self) -> Map<Text, Size> {
+  var positions = Map<Text, Size>()
+  for at, check in @checks {
+    invariant if has_distinct_names(@checks) {
+      every done in 0..at { positions.get(@checks[done].name) == done }
+    }
+
+    positions[check.name] = at
+  }
+
+  positions
+}
+
 fn is_quickest_first(checks: [Check]) -> Bool {
   every i in 1..checks.size { checks[i - 1].cost <= checks[i].cost }
 }
