@@ -3,9 +3,11 @@ import io
 import printf
 import scan
 import system
+import ./given
 import ./interview { Interview }
 import ./listing
 import ./loader
+import ./reasoning { Answers }
 import ./review
 import ./rulebook { Rulebook }
 import ./shelf
@@ -23,15 +25,21 @@ data Options {
   records: cli.File?,  // the folder that keeps each laptop's answers
   laptop: TypedTag?,   // start or carry on with this laptop
   list: Bool,          // list the laptops on record, and where each stands
+  given: List<Text>,   // begin with this answer, which a whole batch shares
 }
   where records is none or not check, "--records doesn't go with --check",
     records is none or (laptop is not none) != list,
     "--records needs just one of --laptop and --list",
     records is not none or laptop is none, "--laptop needs --records",
-    records is not none or not list, "--list needs --records"
+    records is not none or not list, "--list needs --records",
+    given.is_empty() or not check, "--given doesn't go with --check",
+    given.is_empty() or records is none, "--given doesn't go with --records"
 
 Options is cli.Cli {
-  rules as "RULES", records as "--records FOLDER", laptop as "--laptop TAG"
+  rules as "RULES",
+  records as "--records FOLDER",
+  laptop as "--laptop TAG",
+  given as "--given CHECK=ANSWER"
 }
 
 fn report(message: Str) -> u8 {
@@ -81,6 +89,11 @@ fn triage(take interview: Interview, keep: fn(Interview) fails io.Error | shelf.
   }
 }
 
+fn triage_off_record(take book: Rulebook, take given_answers: Answers) -> u8 {
+  if not given_answers.is_empty() { io.write_stdout("{review.so_far(book, given_answers)}\n") }
+  triage(Interview(book, given_answers), _ => {})
+}
+
 fn triage_on_record(take book: Rulebook, folder: Path, tag: Str) -> u8 {
   var laptop = shelf.open(folder, tag)
   answers = laptop.record.answers(book)
@@ -117,7 +130,8 @@ fn run(options: Options) -> u8 {
     return 0
   }
 
-  folder = options.records?.path() else return triage(Interview(book), _ => {})
+  given_answers = given.parse(options.given, book)
+  folder = options.records?.path() else return triage_off_record(book, given_answers)
   tag = options.laptop else return list(book, folder)
   triage_on_record(book, folder, tag.lower_ascii())
 }
@@ -127,6 +141,7 @@ fn main() -> u8 {
   run(options) catch failure {
     message = match failure {
       scan.ParseError(e) => "{options.rules.text()}:{e.line}:{e.column}: {e.message}"
+      given.Mistake(e) => e.message
       shelf.Problem(e) => e.message
       io.Error(e) => "{e}"
     }
