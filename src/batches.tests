@@ -1,5 +1,5 @@
 // These tests run the real main on a simulated machine, with answers that a batch shares.
-import server/scenarios { CommandResult, main_host, run_command, write_file }
+import server/scenarios { CommandResult, main_host, read_file, run_command, write_file }
 import ./main
 
 const rules: Str = """
@@ -103,7 +103,8 @@ test "if the given answers are enough for an ending, nothing is asked" with scen
   })
 }
 
-test "a mistake in --given is refused before anything is printed" with scenarios {
+test "a mistake in --given is refused before anything is printed or the folder is made"
+    with scenarios {
   (options, message) = each<(Text, Text)>(
     ("--given year", "year: expected CHECK=ANSWER"),
     ("--given colour=red", "colour=red: no check is called colour"),
@@ -114,9 +115,11 @@ test "a mistake in --given is refused before anything is printed" with scenarios
     ),
     ("--given year=2021 --given locked=no --given year=2020", "year=2020: year is given twice"),
   )
+  place = each<Text>("", "--records bench --laptop c9 ")
   with_rules(() => {
-    expect run_command("rules {options}", input: "no\n")
+    expect run_command("rules {place}{options}", input: "no\n")
       == CommandResult { exit_code: 2, stderr: "triage: --given {message}\n" }
+    expect not main_host().edit_disk(disk => disk.is_folder("bench"))
   })
 }
 
@@ -127,5 +130,159 @@ test "--given doesn't go with --check or --list" with scenarios {
     refusal = run_command("rules {options} --given year=2021")
     expect refusal.exit_code == 2 and refusal.stdout == ""
     expect refusal.stderr.starts_with("triage: --given doesn't go with ")
+  })
+}
+
+// --- With records
+
+// The one command that the bench has for the batch.
+fn batch(tag: Str) -> Text {
+  "rules --records bench --laptop {tag} --given year=2021 --given memory_gb=16"
+}
+
+test "a batch is begun by one command, and its laptops are then like any others" with scenarios {
+  with_rules(() => {
+    expect run_command(batch("c7"), input: "no\ndone\n") == CommandResult {
+      exit_code: 3,
+      stdout: """
+        Laptop c7
+        Your answers:
+          year       2021  What year is on the label?
+          memory_gb  16    How many GB of memory has it?
+
+        Type ? if you can't tell, why to see why a check matters, or help for more.
+
+        Is the battery swollen? (about 5s)
+        swollen [yes/no/?]> no
+
+        How does the screen look? (about 45s)
+        screen [good/marked/cracked/?]> done
+        Stopped before a verdict.
+
+        """,
+    }
+
+    expect run_command(batch("c8"), input: "undo\nchange year 2019\nno\ngood\nno\n4\ndone\n")
+      == CommandResult {
+        exit_code: 0,
+        stdout: """
+          Laptop c8
+          Your answers:
+            year       2021  What year is on the label?
+            memory_gb  16    How many GB of memory has it?
+
+          Type ? if you can't tell, why to see why a check matters, or help for more.
+
+          Is the battery swollen? (about 5s)
+          swollen [yes/no/?]> undo
+          Took back memory_gb, which was 16. Kept your 1 other answer.
+          swollen [yes/no/?]> change year 2019
+          Changed year from 2021 to 2019.
+          swollen [yes/no/?]> no
+
+          How does the screen look? (about 45s)
+          screen [good/marked/cracked/?]> good
+
+          Does it ask for a password? (about 1m)
+          locked [yes/no/?]> no
+
+          How many GB of memory has it? (about 1m30s)
+          memory_gb [0 to 256, or ?]> 4
+
+          Verdict: repair
+          Put it on the repair shelf.
+
+          Reasons:
+            repair holds.
+              Line 13 needs memory_gb < 8, and you answered 4.
+            strip is ruled out.
+              Line 9 needs swollen, but you answered no.
+              Line 10 needs year < 2015, but you answered 2019.
+              Line 11 needs locked, but you answered no.
+
+          [done]> done
+
+          """,
+      }
+
+    refusal = run_command(
+      "rules --records bench --laptop c9 --given year=2021 --given screen=?",
+      input: "no\n",
+    )
+    expect refusal.exit_code == 2 and refusal.stdout == "" and refusal.stderr.contains("screen")
+    expect run_command("rules --records bench --list")
+      == CommandResult { stdout: "Not finished:\n  c7: next is screen\nDecided:\n  c8: repair\n" }
+
+    expect run_command("rules --records bench --laptop c7", input: "?\nno\ndone\n")
+      == CommandResult {
+        exit_code: 1,
+        stdout: """
+          Laptop c7
+          Your answers:
+            year       2021  What year is on the label?
+            memory_gb  16    How many GB of memory has it?
+            swollen    no    Is the battery swollen?
+
+          Type ? if you can't tell, why to see why a check matters, or help for more.
+
+          How does the screen look? (about 45s)
+          screen [good/marked/cracked/?]> ?
+
+          Does it ask for a password? (about 1m)
+          locked [yes/no/?]> no
+
+          No verdict: ask a repairer.
+          Still possible: repair, reuse
+          You couldn't tell: screen
+
+          Reasons:
+            strip is ruled out.
+              Line 9 needs swollen, but you answered no.
+              Line 10 needs year < 2015, but you answered 2021.
+              Line 11 needs locked, but you answered no.
+            repair is undecided.
+              Line 12 needs screen is cracked, but you couldn't tell.
+              Line 13 needs memory_gb < 8, but you answered 16.
+
+          [done]> done
+
+          """,
+      }
+  })
+}
+
+test "given answers are saved in the order written, and spelled as typed ones are" with scenarios {
+  with_rules(() => {
+    options = "--given Memory_GB=016 --given locked=N --given screen=Good"
+    expect run_command("rules --records bench --laptop c1 {options}").exit_code == 3
+    expect read_file("bench/c1.answers") == "memory_gb 16\nlocked no\nscreen good\n"
+  })
+}
+
+test "carrying on with the batch's command keeps what the volunteer did" with scenarios {
+  (input, record, unused) = each<(Text, Text, Text?)>(
+    ("no\n", "year 2021\nmemory_gb 16\nswollen no\n", none),
+    ("change year 2012\nchange year 2021\n", "memory_gb 16\nyear 2021\n", none),
+    ("change year 2012\n", "memory_gb 16\nyear 2012\n", "year=2021"),
+    ("change year ?\n", "memory_gb 16\nyear ?\n", "year=2021"),
+    ("undo\nno\n", "year 2021\nswollen no\n", "memory_gb=16"),
+    ("undo\nundo\nno\n", "swollen no\n", "year=2021, memory_gb=16"),
+    ("undo\nundo\n", "", "year=2021, memory_gb=16"),
+  )
+  stderr =
+    unused.map(names => "triage: laptop c1 already has a record, so it isn't given {names}\n")
+  with_rules(() => {
+    _ = run_command(batch("c1"), input: input)
+    plain = run_command("rules --records bench --laptop c1")
+    expect run_command(batch("c1")) == CommandResult { ..plain, stderr: stderr else "" }
+    expect read_file("bench/c1.answers") == record
+  })
+}
+
+test "a given answer doesn't replace a line that's set aside" with scenarios {
+  with_rules(() => {
+    write_file("bench/c1.answers", "year 1985\n")
+    expect run_command(batch("c1")).stdout.contains("yet.\nSet aside:\n  year 1985\n")
+    expect read_file("bench/c1.answers") == "year 1985\n"
   })
 }

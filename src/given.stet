@@ -32,3 +32,12 @@ fn split(pair: Str) -> (Text, Text)? {
 }
 
 fn mistake(pair: Str, problem: Str) -> Mistake { Mistake { message: "--given {pair}: {problem}" } }
+
+// Returns each given answer that isn't among a laptop's answers, as CHECK=ANSWER.
+pub fn missing_from(answers: Answers, given: Answers, book: Rulebook) -> List<Text> {
+  given.filter_map((at, answer) => {
+    if answers.get(at) == answer { return none }
+    check = book.checks[at]
+    "{check.name}={readings.word(check.scale, answer)}"
+  })
+}

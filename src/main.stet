@@ -8,6 +8,7 @@ import ./interview { Interview }
 import ./listing
 import ./loader
 import ./reasoning { Answers }
+import ./records
 import ./review
 import ./rulebook { Rulebook }
 import ./shelf
@@ -33,7 +34,7 @@ data Options {
     records is not none or laptop is none, "--laptop needs --records",
     records is not none or not list, "--list needs --records",
     given.is_empty() or not check, "--given doesn't go with --check",
-    given.is_empty() or records is none, "--given doesn't go with --records"
+    given.is_empty() or not list, "--given doesn't go with --list"
 
 Options is cli.Cli {
   rules as "RULES",
@@ -94,9 +95,16 @@ fn triage_off_record(take book: Rulebook, take given_answers: Answers) -> u8 {
   triage(Interview(book, given_answers), _ => {})
 }
 
-fn triage_on_record(take book: Rulebook, folder: Path, tag: Str) -> u8 {
-  var laptop = shelf.open(folder, tag)
+fn triage_on_record(take book: Rulebook, folder: Path, tag: Str, given_answers: Answers) -> u8 {
+  var laptop = shelf.open(folder, tag, records.of(book, given_answers))
   answers = laptop.record.answers(book)
+  unused = given.missing_from(answers, given_answers, book)
+  if not unused.is_empty() {
+    io.print_error(
+      "triage: laptop {tag} already has a record, so it isn't given {unused.join(", ")}"
+    )
+  }
+
   io.write_stdout("Laptop {tag}\n{review.so_far(book, answers)}{laptop.record.set_aside(book)}\n")
   triage(Interview(book, answers), interview => laptop.keep(interview))
 }
@@ -106,7 +114,7 @@ fn list(book: Rulebook, folder: Path) -> u8 {
 
   var entries = List<listing.Entry>(), exit_code: u8 = 0
   for tag in shelf.tags(folder) {
-    record = shelf.read(folder, tag) catch failure {
+    saved = shelf.read(folder, tag) catch failure {
       exit_code = report(match failure {
         shelf.Problem(e) => e.message
         io.Error(e) => "{e}"
@@ -116,7 +124,9 @@ fn list(book: Rulebook, folder: Path) -> u8 {
       continue
     }
 
-    if not record.words.is_empty() { entries.push(listing.judge(tag, record, book)) }
+    if saved is some(record) and not record.words.is_empty() {
+      entries.push(listing.judge(tag, record, book))
+    }
   }
 
   io.write_stdout(listing.render(entries))
@@ -133,7 +143,7 @@ fn run(options: Options) -> u8 {
   given_answers = given.parse(options.given, book)
   folder = options.records?.path() else return triage_off_record(book, given_answers)
   tag = options.laptop else return list(book, folder)
-  triage_on_record(book, folder, tag.lower_ascii())
+  triage_on_record(book, folder, tag.lower_ascii(), given_answers)
 }
 
 fn main() -> u8 {

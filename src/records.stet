@@ -33,6 +33,17 @@ fn parse_line(line: [u8]) -> (Text, Text)? {
   (name, word)
 }
 
+// Returns a record of just these answers, in their order.
+pub fn of(book: Rulebook, answers: Answers) -> Record {
+  var record = Record {}
+  for at, answer in answers {
+    check = book.checks[at]
+    record.words[check.name] = readings.word(check.scale, answer)
+  }
+
+  record
+}
+
 pub fn Record.text(self) -> Text { @words.map((name, word) => "{name} {word}\n").join("") }
 
 // Returns none if the check has no line, or doesn't allow the line's word.

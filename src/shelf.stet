@@ -24,10 +24,11 @@ fn contents(path: Path) -> List<u8>? {
   io.read(path) catch io.Error { reason: :missing, .. } { none }
 }
 
-// This needs no lock, since a save replaces the whole file at once.
-pub fn read(folder: Path, tag: Str) -> Record {
+// Returns none if the laptop has no record. This needs no lock, since a save replaces the whole
+// file at once.
+pub fn read(folder: Path, tag: Str) -> Record? {
   path = record_path(folder, tag)
-  records.parse(contents(path) else []) catch records.BadLine(bad) {
+  records.parse(try contents(path)) catch records.BadLine(bad) {
     fail Problem { message: "{path.display()}:{bad.number}: {bad.message}" }
   }
 }
@@ -35,7 +36,9 @@ pub fn read(folder: Path, tag: Str) -> Record {
 // A laptop that this run has open. No other run can open it until this is dropped, or the run ends.
 pub type Laptop { lock: io.File, path: Path, pub readonly record: Record }
 
-pub fn open(folder: Path, tag: Str) -> Laptop {
+// A laptop that has no record begins with `given`. Any other keeps what it has, even if that's
+// nothing, since its given answers may have been changed or taken back.
+pub fn open(folder: Path, tag: Str, take given: Record) -> Laptop {
   // Otherwise another run could save an answer that this one's copy of the record doesn't have.
   claim before read(_, _) { io.File.lock returned _ }
 
@@ -49,7 +52,10 @@ pub fn open(folder: Path, tag: Str) -> Laptop {
     fail Problem { message: "laptop {tag} is already open in another terminal" }
   }
 
-  Laptop { lock, path: record_path(folder, tag), record: read(folder, tag) }
+  path = record_path(folder, tag)
+  if read(folder, tag) is some(record) { return Laptop { lock, path, record } }
+  if not given.words.is_empty() { save(path, given) }
+  Laptop { lock, path, record: given }
 }
 
 // Saves what the latest line did to the answers, if anything.
