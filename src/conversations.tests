@@ -1,6 +1,7 @@
 // Holds generated conversations about generated rules files, and compares what the volunteer reads
-// with the model. The program gets only the file's text and the typed lines.
+// with the model. The program gets only the file's text, the given answers and the typed lines.
 import random
+import ./given
 import ./interview { Interview }
 import ./loader
 import ./model { Check, Condition, Needed, Rule, Rules, Sheet, Truth, cant_tell }
@@ -20,12 +21,24 @@ pub data Turn {
   opening: Text,  // How an interview with these answers would begin.
 }
 
-pub data Conversation { file: RulesFile, opening: Text, first_prompt: Text, turns: List<Turn> }
+pub data Conversation {
+  file: RulesFile,
+  options: Text,  // The command line's --given options, each after a space.
+  given: Sheet,
+  first_listing: Text,
+  opening: Text,
+  first_prompt: Text,
+  turns: List<Turn>,
+}
 
-pub fn converse(seed: u32) -> Conversation {
+pub fn converse(seed: u32, has_given: Bool = false) -> Conversation {
   var rng = random.new(seed), sheet = Sheet(), turns = List<Turn>()
   file = random_file(edit rng)
-  var interview = Interview(loader.load(file.text))
+  pairs = if has_given { random_given(edit rng, file.meaning, edit sheet) } else { [] }
+  book = loader.load(file.text)
+  var interview = Interview(book, given.parse(pairs, book))
+  first_sheet = copy sheet
+  first_listing = listing_of(interview)
   opening = interview.opening()
   first_prompt = interview.prompt()
   for _ in 0..40 {
@@ -34,8 +47,7 @@ pub fn converse(seed: u32) -> Conversation {
     line = if rng.chance(0.2) { " {words.upper_ascii().replace(" ", "  ")}\t" } else { words }
     reply = interview.reply(line) else panic("`{line}` ended the conversation")
     prompt = interview.prompt()
-    var aside = copy interview
-    listing = aside.reply("answers") else ""
+    listing = listing_of(interview)
     turns.push(Turn {
       line,
       move,
@@ -48,7 +60,23 @@ pub fn converse(seed: u32) -> Conversation {
     })
   }
 
-  Conversation { file, opening, first_prompt, turns }
+  options = pairs.map(pair => " --given {pair}").join("")
+  Conversation { file, options, given: first_sheet, first_listing, opening, first_prompt, turns }
+}
+
+fn listing_of(take interview: Interview) -> Text { interview.reply("answers") else "" }
+
+// Chooses answers to some checks, needed or not, and puts them on the sheet as if they were typed.
+fn random_given(edit rng: random.Rng, rules: Rules, edit sheet: Sheet) -> List<Text> {
+  var checks = copy rules.checks, pairs = List<Text>()
+  rng.shuffle(edit checks)
+  for check in checks.first_items(rng.between(1, checks.size)) {
+    sheet[check.name] = pick(edit rng, check.readings)
+    pair = "{check.name}={sheet[check.name]}"
+    pairs.push(if rng.chance(0.3) { pair.upper_ascii() } else { pair })
+  }
+
+  pairs
 }
 
 // Chooses a line, and does to the sheet what that line should.
@@ -117,10 +145,10 @@ fn Turn.step(self) -> Str? {
 }
 
 test "the questions and the verdict are the ones that the file's text calls for" (seed: u32) {
-  talk = converse(seed)
+  talk = converse(seed, has_given: each(false, true))
   rules = talk.file.meaning
-  expect talk.opening.contains("\n\n{expected_step(rules, Sheet())}")
-  expect talk.first_prompt == expected_prompt(rules, Sheet())
+  expect talk.opening.contains("\n\n{expected_step(rules, talk.given)}")
+  expect talk.first_prompt == expected_prompt(rules, talk.given)
   for turn in talk.turns {
     expect turn.prompt == expected_prompt(rules, turn.after)
 
@@ -232,7 +260,7 @@ fn not_ruled_out(rules: Rules, sheet: Sheet) -> Text {
 }
 
 test "the reasons that are printed are true, and are enough for the verdict" (seed: u32) {
-  talk = converse(seed)
+  talk = converse(seed, has_given: each(false, true))
   rules = talk.file.meaning
   for turn in talk.turns {
     ending = turn.step() else continue
@@ -266,7 +294,7 @@ fn unknowns_behind(rules: Rules, sheet: Sheet, fact: Str) -> List<Text> {
 }
 
 test "with no verdict, it truly says what's still possible and what's in the way" (seed: u32) {
-  talk = converse(seed)
+  talk = converse(seed, has_given: each(false, true))
   rules = talk.file.meaning
   for turn in talk.turns {
     sheet = turn.after
@@ -305,7 +333,7 @@ test "with no verdict, it truly says what's still possible and what's in the way
 }
 
 test "a repairer who makes the listed and unasked checks can finish the job" (seed: u32) {
-  talk = converse(seed)
+  talk = converse(seed, has_given: each(false, true))
   rules = talk.file.meaning
   var rng = random.new(seed)
   for turn in talk.turns {
@@ -330,7 +358,7 @@ test "a repairer who makes the listed and unasked checks can finish the job" (se
 test "an ending shows each note that making the unknown checks could settle, and none that has failed" (
   seed: u32,
 ) {
-  talk = converse(seed)
+  talk = converse(seed, has_given: each(false, true))
   rules = talk.file.meaning
   var rng = random.new(seed)
   for turn in talk.turns {
@@ -380,7 +408,7 @@ fn check_section(printed: [Str], title: Str, items: [Text]) {
 }
 
 test "a change or an undo lists just the conclusions that no longer follow" (seed: u32) {
-  talk = converse(seed)
+  talk = converse(seed, has_given: each(false, true))
   rules = talk.file.meaning
   for turn in talk.turns {
     done = match turn.move {
@@ -405,16 +433,16 @@ test "a change or an undo lists just the conclusions that no longer follow" (see
 }
 
 test "after every line, answers lists the model's answers and what follows" (seed: u32) {
-  talk = converse(seed)
+  talk = converse(seed, has_given: each(false, true))
   rules = talk.file.meaning
-  for turn in talk.turns {
-    sheet = turn.after
+  listings = talk.turns.map(turn => (copy turn.after, copy turn.listing))
+  for (sheet, listing) in [(copy talk.given, copy talk.first_listing)] + listings {
     if sheet.is_empty() {
-      expect turn.listing == "You haven't answered anything yet.\n"
+      expect listing == "You haven't answered anything yet.\n"
       continue
     }
 
-    lines = turn.listing.lines()
+    lines = listing.lines()
     expect lines[0] == "Your answers:"
     expect lines[1..sheet.size + 1].map(line => line.words().list().join(" "))
       == sheet.map((name, answer) => "{name} {answer} {rules.check_named(name).question}")
@@ -468,7 +496,7 @@ fn explanations(rules: Rules, sheet: Sheet, check: Check) -> List<Text> {
 }
 
 test "why prints a chain of undecided rules from a verdict that's within reach" (seed: u32) {
-  talk = converse(seed)
+  talk = converse(seed, has_given: each(false, true))
   rules = talk.file.meaning
   for turn in talk.turns {
     if turn.move != :why { continue }

@@ -7,8 +7,8 @@ import ./main
 import ./model { Rules, Sheet, record_lines }
 import ./rule_files { pick, random_file }
 
-fn open(input: Str) -> CommandResult {
-  run_command("rules --records bench --laptop a1", input: input)
+fn open(input: Str, options: Str = "") -> CommandResult {
+  run_command("rules --records bench --laptop a1{options}", input: input)
 }
 
 // Checks the record, and that opening the laptop and listing it both say what the model does.
@@ -39,16 +39,16 @@ fn check_standing(rules: Rules, record: Sheet) {
 }
 
 test "stopping and carrying on is the same as never stopping" (seed: u32) with scenarios {
-  talk = conversations.converse(seed)
+  talk = conversations.converse(seed, has_given: each(false, true))
   var rng = random.new(seed)
   scenarios.run(main.main, autostart: false, () => {
     write_file("rules", talk.file.text)
-    var start = "You haven't answered anything yet.\n\n{talk.opening}{talk.first_prompt}"
+    var start = "{talk.first_listing}\n{talk.opening}{talk.first_prompt}"
     for turns in talk.turns.chunks(rng.between(1, 12)) {
       input = turns.map(turn => "{turn.line}\n").join("")
       replies =
         turns.map(turn => "{turn.line.replace("\t", "\u{fffd}")}\n{turn.reply}{turn.prompt}")
-      expect open(input).stdout.trim_suffix("Stopped before a verdict.\n")
+      expect open(input, talk.options).stdout.trim_suffix("Stopped before a verdict.\n")
         == "Laptop a1\n{start}{replies.join("")}\n"
 
       last = turns[turns.size - 1]

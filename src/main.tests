@@ -278,8 +278,9 @@ test "on a terminal, each question shows before its answer is typed" with scenar
 }
 
 test "main prints each prompt and reply of a generated conversation" (seed: u32) with scenarios {
-  talk = conversations.converse(seed)
-  var input = "", expected = talk.opening + talk.first_prompt, sheet = Sheet()
+  talk = conversations.converse(seed, has_given: each(false, true))
+  heading = if talk.given.is_empty() { "" } else { "{talk.first_listing}\n" }
+  var input = "", expected = "{heading}{talk.opening}{talk.first_prompt}", sheet = Sheet()
   for turn in talk.turns {
     input.add("{turn.line}\n")
     echo = turn.line.replace("\t", "\u{fffd}")  // A control character isn't echoed.
@@ -299,6 +300,7 @@ test "main prints each prompt and reply of a generated conversation" (seed: u32)
   expected.add(if is_early { "\nStopped before a verdict.\n" } else { "\n" })
   scenarios.run(main, autostart: false, () => {
     write_file("rules", talk.file.text)
-    expect run_command("rules", input: input) == CommandResult { exit_code, stdout: expected }
+    expect run_command("rules{talk.options}", input: input)
+      == CommandResult { exit_code, stdout: expected }
   })
 }
