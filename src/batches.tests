@@ -1,5 +1,8 @@
 // These tests run the real main on a simulated machine, with answers that a batch shares.
-import server/scenarios { CommandResult, main_host, read_file, run_command, write_file }
+import server/scenarios {
+  CommandResult, becomes_true, check_concurrent, main_host, power_loss, read_file, run_command,
+  start_command, write_file,
+}
 import ./main
 
 const rules: Str = """
@@ -284,5 +287,72 @@ test "a given answer doesn't replace a line that's set aside" with scenarios {
     write_file("bench/c1.answers", "year 1985\n")
     expect run_command(batch("c1")).stdout.contains("yet.\nSet aside:\n  year 1985\n")
     expect read_file("bench/c1.answers") == "year 1985\n"
+  })
+}
+
+// --- Refusals, a second terminal and a disk that fails
+
+const paperwork: Str = "year 2021\nmemory_gb 16\n"
+
+test "a refused command leaves every file as it was" with scenarios {
+  command = each<Text>(
+    "{batch("c1")} --given locked=?",
+    "{batch("c2")} --given year=2021",
+    batch("bad"),
+    batch("open"),
+  )
+  with_rules(() => {
+    write_file("bench/c1.answers", "swollen no\n")
+    write_file("bench/bad.answers", "swollen\n")
+    write_file("bench/.bad.lock", "")
+    other = start_command("rules --records bench --laptop open")
+    expect becomes_true(1s, () => other.stdout().ends_with("]> "))
+
+    before = files()
+    refusal = run_command(command, input: "no\n")
+    expect refusal.exit_code == 2 and refusal.stdout == "" and files() == before
+  })
+}
+
+test "two runs that start one laptop together don't mix their given answers" with scenarios {
+  with_rules(
+    () => check_concurrent(
+      batch("c1"),
+      "rules --records bench --laptop c1 {each("--given locked=no --given year=2012", "")}",
+      busy: ["already open"],
+      first_input: "undo\n",
+      second_input: "no\n",
+    )
+  )
+}
+
+test "if any one step of saving the given answers fails, nothing is printed or saved"
+    with scenarios {
+  passing = each(0..10)
+  with_rules(() => {
+    write_file("bench/.c1.lock", "")
+    main_host().edit_disk(disk => disk.failing_changes = [passing])
+    run = run_command(batch("c1"))
+
+    // So every step is tried.
+    if passing is 0 | 9 { expect (run.exit_code == 3) == (passing == 9) }
+    if run.exit_code == 3 {
+      expect read_file("bench/c1.answers") == paperwork
+    } else {
+      expect run.exit_code == 2 and run.stdout == "" and read_file("bench/c1.answers") is none
+    }
+  })
+}
+
+test "whatever fails, a record has all the given answers or none, and all once they're seen"
+    with scenarios {
+  with_rules(() => {
+    output = simulate(() => run_command(batch("c1"))).stdout
+    power_loss()
+    record = read_file("bench/c1.answers")
+    expect record == paperwork or (record is none and output == "")
+
+    expect run_command(batch("c1")).exit_code == 3
+    expect read_file("bench/c1.answers") == paperwork
   })
 }
