@@ -55,3 +55,14 @@ echo no | "$PROGRAM" wide --records bench --laptop a2 > out
 test "$(grep -c '^  c[0-9]* no$' out)" = 50000
 echo 'wet no' >> expected
 cmp expected bench/a2.answers
+
+# 30,000 given answers, in the reverse of their checks' order, and then the same command to carry on.
+given=$(awk 'BEGIN { for (i = 59998; i >= 0; i -= 2) print "--given=c" i "=N" }')
+awk 'BEGIN { for (i = 59998; i >= 0; i -= 2) print "c" i " no" }' > expected
+for line in undo done; do
+  code=0
+  echo "$line" | "$PROGRAM" $given wide --records bench --laptop a3 > out 2> errors || code=$?
+  test "$code" = 3
+  sed '$d' expected | cmp - bench/a3.answers
+done
+echo "triage: laptop a3 already has a record, so it isn't given c0=no" | diff - errors
