@@ -28,6 +28,7 @@ pub fn parse(pairs: [Text], book: Rulebook) -> Answers {
 // Returns the check's name and its answer, tidied as a typed line is.
 fn split(pair: Str) -> (Text, Text)? {
   (name, some(typed)) = pair.cut('=') else return none
+  if name.is_blank() { return none }
   (commands.tidy(name), commands.tidy(typed))
 }
 

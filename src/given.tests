@@ -21,6 +21,7 @@ test "a mistake is refused, with its check's name" {
   (pair, problem) = each<(Text, Text)>(
     ("year", "expected CHECK=ANSWER"),
     ("year 2016", "expected CHECK=ANSWER"),
+    ("=2016", "expected CHECK=ANSWER"),
     ("Colour=red", "no check is called colour"),
     ("old=yes", "no check is called old"),
     ("strip=yes", "no check is called strip"),
