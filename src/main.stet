@@ -96,6 +96,9 @@ fn triage_off_record(take book: Rulebook, take given_answers: Answers) -> u8 {
 }
 
 fn triage_on_record(take book: Rulebook, folder: Path, tag: Str, given_answers: Answers) -> u8 {
+  // Opening the laptop is what saves its given answers.
+  claim before io.write_stdout(_) { shelf.open returned _ }
+
   var laptop = shelf.open(folder, tag, records.of(book, given_answers))
   answers = laptop.record.answers(book)
   unused = given.missing_from(answers, given_answers, book)
@@ -134,6 +137,10 @@ fn list(book: Rulebook, folder: Path) -> u8 {
 }
 
 fn run(options: Options) -> u8 {
+  // Until every given answer is accepted, nothing is made or saved.
+  claim before triage_on_record(_, _, _, _) { given.parse returned _ }
+  claim never uses files except [files.read, triage_on_record]
+
   book = loader.load(io.read_text(options.rules.path()))
   if options.check {
     io.write_stdout("{summary(book)}\n")

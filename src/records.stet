@@ -35,8 +35,19 @@ fn parse_line(line: [u8]) -> (Text, Text)? {
 
 // Returns a record of just these answers, in their order.
 pub fn of(book: Rulebook, answers: Answers) -> Record {
+  // Each check has the line that typing its answer would have saved, or no line.
+  claim if has_distinct_names(book.checks) {
+    every at, check in book.checks { has_line(result, check, answers.get(at)) }
+  }
+
   var record = Record {}
   for at, answer in answers {
+    invariant if has_distinct_names(book.checks) {
+      every other, each in book.checks {
+        has_line(record, each, if _rest.has(other) { none } else { answers.get(other) })
+      }
+    }
+
     check = book.checks[at]
     record.words[check.name] = readings.word(check.scale, answer)
   }

@@ -53,6 +53,11 @@ pub spec fn has_distinct_names(checks: [Check]) -> Bool {
 
 // Returns each check's position by its name.
 pub fn Rulebook.check_positions(self) -> Map<Text, Size> {
+  claim every name, at in result { at < @checks.size and @checks[at].name == name }
+  claim if has_distinct_names(@checks) {
+    every at, check in @checks { result.get(check.name) == at }
+  }
+
   var positions = Map<Text, Size>()
   for at, check in @checks {
     invariant if has_distinct_names(@checks) {

@@ -42,6 +42,9 @@ pub fn open(folder: Path, tag: Str, take given: Record) -> Laptop {
   // Otherwise another run could save an answer that this one's copy of the record doesn't have.
   claim before read(_, _) { io.File.lock returned _ }
 
+  // Opening a laptop never overwrites its record, and never saves without the lock.
+  claim before save(_, _) { last read returned none }
+
   io.make_folders(folder)
 
   // The lock has a file of its own, since each save puts a new file in the record's place. It's
