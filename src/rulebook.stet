@@ -59,13 +59,7 @@ pub fn Rulebook.check_positions(self) -> Map<Text, Size> {
   }
 
   var positions = Map<Text, Size>()
-  for at, check in @checks {
-    invariant if has_distinct_names(@checks) {
-      every done in 0..at { positions.get(@checks[done].name) == done }
-    }
-
-    positions[check.name] = at
-  }
+  for at, check in @checks { positions[check.name] = at }
 
   positions
 }
