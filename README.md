@@ -10,6 +10,7 @@ quickest check that an undecided rule needs, and ends with a verdict and its rea
 
     out/triage examples/laptops.rules --records bench --laptop a17   # keeps a17's answers
     out/triage examples/laptops.rules --records bench --list         # shows who is waiting
+    out/triage examples/laptops.rules --given year=2021              # begins with an answer
 
 It exits with 0 for a verdict, 1 if the laptop has to go to a repairer, 2 for an error such as a
 mistake in the rules, and 3 if the volunteer left early. Without `--records`, it saves nothing.
@@ -112,6 +113,37 @@ Verdict: repair
 - **`--list`** judges every record by today's rules, and changes nothing. It groups the laptops as
   "For a repairer", "Not finished", "Decided" and "Unreadable", and skips empty records and other
   files. It exits with 0, or with 2 if a record can't be read or the folder is missing.
+
+## A batch
+
+When the paperwork for a batch already answers some checks, write one command for the bench, with a
+`--given CHECK=ANSWER` for each. Volunteers change only the tag. This laptop's paperwork is wrong:
+
+```text
+$ triage examples/laptops.rules --records bench --laptop c7 --given year=2021 --given memory_gb=16
+Laptop c7
+Your answers:
+  year       2021  What year of manufacture is on the label?
+  memory_gb  16    How many GB of memory does the setup screen show?
+…
+swollen [yes/no/?]> change memory_gb 4
+Changed memory_gb from 16 to 4. Kept your 1 other answer.
+```
+
+- **Given answers are ordinary answers,** in the order written, so a bare `undo` takes back the
+  last. Any check can be given anything that could be typed for it, in either case of letters,
+  except a "can't tell".
+- **With `--laptop`,** they're saved before anything is printed. Without `--records`, the run begins
+  by listing them, and saves nothing.
+- **A laptop that already has a record** carries on from it and is given nothing, so the same
+  command never undoes a `change` or an `undo`. A line on standard error names any given answers
+  that the record doesn't have. If the command itself was wrong, use `change` on each laptop that it
+  began.
+- **If they're enough for an ending, nothing is asked.** With the example rules, `--given year=2010`
+  strips a laptop without asking about a swollen battery, so that rule's warning isn't shown.
+- **A mistake is refused** with exit 2 before the folder is made: no `=`, an unknown check, an answer
+  that the check doesn't allow, a "can't tell", or a check that's given twice. `--given` doesn't go
+  with `--check` or `--list`.
 
 ## Writing rules
 
@@ -250,6 +282,22 @@ So the three promises about records are tested as a whole, and not proved. src/b
 kill, a power cut, a failing disk and a second terminal. src/handovers.tests stops and carries on
 generated conversations, switches between generated rules files, and compares the record and the
 list with the model and with opening the laptop.
+
+**Given answers**
+
+- Each `--given` that's accepted becomes one answer, in the order written: the one that its word
+  would be read as if it were typed for its check, and never a "can't tell". If no two checks have
+  the same name, only the mistakes listed under "A batch" are refused. Splitting at the `=`, tidying
+  case and spaces, and the errors' words are only tested.
+- No file or folder is made or changed until all of them have been accepted.
+- If no two checks have the same name, the record that's made of them has each given check's word
+  as a typed answer's would be saved, and no line for another check. Its order is only tested.
+- Opening a laptop saves only if it has just found no record, and the run's opening isn't printed
+  until the laptop is open. That the given answers are then on the disk, all or none, is only tested.
+
+That a given answer counts just as a typed one does is tested as a whole: each generated
+conversation is also held with given answers, and carried on by the same command. src/batches.tests
+tries refusals, a second terminal, crashes and a failing disk.
 
 **Only tested** are also the rest of reading the rules file, such as refusing a line that's cut off
 from its rule, the loop that puts each step to the volunteer, the exit code, the list after "You
