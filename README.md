@@ -141,9 +141,9 @@ Changed memory_gb from 16 to 4. Kept your 1 other answer.
   began.
 - **If they're enough for an ending, nothing is asked.** With the example rules, `--given year=2010`
   strips a laptop without asking about a swollen battery, so that rule's warning isn't shown.
-- **A mistake is refused** with exit 2 before the folder is made: no `=`, an unknown check, an answer
-  that the check doesn't allow, a "can't tell", or a check that's given twice. `--given` doesn't go
-  with `--check` or `--list`.
+- **A mistake is refused** with exit 2 before the folder is made: no `=`, an unknown check, an
+  answer that the check doesn't allow, a "can't tell", or a check that's given twice. `--given`
+  doesn't go with `--check` or `--list`.
 
 ## Writing rules
 
@@ -293,7 +293,8 @@ list with the model and with opening the laptop.
 - If no two checks have the same name, the record that's made of them has each given check's word
   as a typed answer's would be saved, and no line for another check. Its order is only tested.
 - Opening a laptop saves only if it has just found no record, and the run's opening isn't printed
-  until the laptop is open. That the given answers are then on the disk, all or none, is only tested.
+  until the laptop is open. That the given answers are then on the disk, all or none, is only
+  tested.
 
 That a given answer counts just as a typed one does is tested as a whole: each generated
 conversation is also held with given answers, and carried on by the same command. src/batches.tests
