@@ -202,7 +202,9 @@ with no picture on the monitor is stripped anyway.
 ## What's proved, and what's tested
 
 The proofs hold for any loaded rules and any answers. They start from the rules as they were loaded,
-and stop before a result is put into words. src/meaning.stet defines their terms.
+and stop before a result is put into words. Those about records and given answers assume that no two
+checks have the same name. That the loader refuses such a file is only tested. src/meaning.stet
+defines the proofs' terms.
 
 Conditions are judged one at a time. A verdict is *within reach* if it would be shown were each
 unanswered check to go the way that each condition needs, even if two of them need opposite answers.
@@ -225,7 +227,8 @@ above has an example.
   first.
 - A verdict is the one that the rules give, whatever the unknown and unasked checks would have shown.
 - There's a verdict as soon as the answers show one. It gives up just when none is within reach.
-- `<`, `<=`, `=`, `>=` and `>` mean what they say.
+- Each comparison, such as "at most", is met by just the right numbers. Reading `<`, `<=`, `=`, `>=`
+  or `>` as the right comparison is only tested.
 
 **Answering, changing and taking back**
 
@@ -263,35 +266,35 @@ above has an example.
 
 **Records and the list**
 
-These take it that no two checks have the same name. That the loader sees to it is only tested.
-
-- The answers that count are just the record's lines whose check exists and allows the word. Their
-  order, and what's shown under "Set aside", are only tested.
+- The answers that count are just those that the record has for today's checks. Looking up each
+  check's answer in the record, their order and what's shown under "Set aside" are only tested.
 - Bringing a record up to date changes the lines of just the checks whose answers differ, to the new
   answer or to no line. Every other line keeps its word, so one that's set aside goes only for a new
   answer to its check. The order of the lines is only tested.
 - The word that's saved for an answer reads back as that answer. Writing the lines to a file and
   reading them from it are only tested.
-- Opening a laptop reads its record only after taking its lock, and a save that fails is never taken
-  for one that worked. That the lock lasts for the whole run, and that each save comes before its
-  reply, are only tested.
-- The list only reads files. It puts a laptop in the group of the next step for its answers: a
-  question, a verdict or none. The words after the tag, and the order, are only tested.
+- Opening a laptop takes a lock before it reads the record. That the lock keeps a second run out,
+  for the whole of the first, is only tested.
+- A save fails if writing the file does. That the run then stops with an error, and that each answer
+  is saved before its reply, are only tested.
+- The list only reads files. A laptop's group matches the next step for its answers: a question, a
+  verdict or none. That every laptop is listed, the words after its tag and the order are only
+  tested.
 
-So the three promises about records are tested as a whole, and not proved. src/bench.tests tries a
-kill, a power cut, a failing disk and a second terminal. src/handovers.tests stops and carries on
-generated conversations, switches between generated rules files, and compares the record and the
-list with the model and with opening the laptop.
+So it's tested, and not proved, that a saved answer isn't lost, that carrying on is the same as
+never stopping, and that the list agrees with opening the laptop. src/bench.tests tries a kill, a
+power cut, a failing disk and a second terminal. src/handovers.tests stops and carries on generated
+conversations, under changing rules. REVIEWS.md has a known bug: if a record, its lock file or the
+folder is replaced while that laptop is open, the run can overwrite newer answers without warning.
 
 **Given answers**
 
-- Each `--given` that's accepted becomes one answer, in the order written: the one that its word
-  would be read as if it were typed for its check, and never a "can't tell". If no two checks have
-  the same name, only the mistakes listed under "A batch" are refused. Splitting at the `=`, tidying
-  case and spaces, and the errors' words are only tested.
+- Each `--given` that's accepted is read as one answer, in the order written. It's the answer that
+  typing its word would give, and never a "can't tell". Only the mistakes listed under "A batch" are
+  refused. Splitting at the `=`, tidying case and spaces, and the errors' words are only tested.
 - No file or folder is made or changed until all of them have been accepted.
-- If no two checks have the same name, the record that's made of them has each given check's word
-  as a typed answer's would be saved, and no line for another check. Its order is only tested.
+- The record that's made of them spells each as a typed answer is saved, and has no line for another
+  check. Its order is only tested.
 - Opening a laptop saves only if it has just found no record, and the run's opening isn't printed
   until the laptop is open. That the given answers are then on the disk, all or none, is only
   tested.
