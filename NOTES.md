@@ -1,14 +1,5 @@
 # Notes
 
-## Open question
-
-- Should `--given` add to a laptop that already has a record? Today it doesn't. Volunteers carry on
-  with the same command that they began with, so giving the answers again would overwrite a
-  `change`, bring back an `undo` or alter which answer is the latest, against rules 10 and 11. Even
-  filling in just the missing ones would, since a record can't tell an answer that was taken back
-  from one that was never given. The cost is that a laptop that was begun without the batch's
-  command is asked for those checks. To avoid that, a record would have to keep more than answers.
-
 ## Rules that must always hold
 
 1. I'm never asked for a check that I have an answer on record for, even if it's "can't tell".
@@ -79,8 +70,9 @@
 - A mistake in the command line or the rules is reported before the folder is made or read.
 - A tag that begins with `-` has to be joined to its option, as in `--laptop=-a1`.
 - Given answers are used only for a laptop that has no record, and are saved all together or not at
-  all. One that has a record, even an empty one, carries on from it. Any given answers that its
-  record doesn't have are then named on standard error, and the exit code is the usual one.
+  all. One that has a record, even an empty one, carries on from it and is never added to, since a
+  record can't tell an answer that was taken back from one that was never given. Any given answers
+  that it doesn't have are then named on standard error, and the exit code is the usual one.
 - A `--given` is split at its first `=`, and spaces around either part are ignored. A check that's
   given twice is refused even if the answers agree. Only the first mistake is reported, after any in
   the rules, and it's refused even if the laptop has a record.
