@@ -1,7 +1,7 @@
 // These tests run the real main on a simulated machine, with a folder of records.
 import server/scenarios {
   CommandResult, HostProcess, becomes_true, check_concurrent, main_host, power_loss, read_file,
-  run_command, start_command, write_file,
+  remove_file, run_command, start_command, write_file,
 }
 import ./main
 
@@ -454,6 +454,31 @@ test "the list sees a record before or after a save, and never in between" with 
       "rules --records bench --list",
       first_input: "2020\n",
     )
+  })
+}
+
+// --- A record that changes while its laptop is open
+
+const changed: Str = "triage: laptop a17's record changed during this run, "
+  + "so that line wasn't saved: open it again to carry on\n"
+
+test "a run stops, and doesn't overwrite an answer that reached the record meanwhile"
+    with scenarios {
+  is_second_terminal = each(false, true)
+  with_rules(() => {
+    first = start_a17()
+    if is_second_terminal {
+      remove_file("bench/.a17.lock")
+      _ = run_command("rules --records bench --laptop a17", input: "change swollen yes\n")
+    } else {
+      write_file("bench/a17.answers", "swollen yes\n")
+    }
+
+    first.type_text("2021\ngood\ndone\n")
+    exit_code = first.wait_for_exit(1s)
+    expect read_file("bench/a17.answers") == "swollen yes\n"
+    expect exit_code == 2 and first.stdout().ends_with("]> 2021\n") and first.stderr() == changed
+    expect run_command("rules --records bench --laptop a17").stdout.contains("\nVerdict: strip\n")
   })
 }
 
