@@ -3,6 +3,7 @@ import server/scenarios {
   CommandResult, HostProcess, becomes_true, check_concurrent, main_host, power_loss, read_file,
   remove_file, run_command, start_command, write_file,
 }
+import sim
 import ./main
 
 const rules: Str = """
@@ -479,6 +480,35 @@ test "a run stops, and doesn't overwrite an answer that reached the record meanw
     expect read_file("bench/a17.answers") == "swollen yes\n"
     expect exit_code == 2 and first.stdout().ends_with("]> 2021\n") and first.stderr() == changed
     expect run_command("rules --records bench --laptop a17").stdout.contains("\nVerdict: strip\n")
+  })
+}
+
+test "a record that's written at any moment is kept, unless a save is under way and succeeds"
+    with scenarios {
+  operation = each(1..=120)
+  is_disk_failing = each(false, true)
+  with_rules(() => {
+    write_file("bench/.a17.lock", "")
+    (_, was_saving) = sim.pause_at_file_operation(
+      operation,
+      1m,
+      () => run_command(
+        "rules --records bench --laptop a17 --given year=2021",
+        input: "undo year\n",
+      ),
+      _ => {
+        write_file("bench/a17.answers", "swollen yes\n")
+        if is_disk_failing { main_host().edit_disk(disk => disk.failing_changes = [0]) }
+
+        // A save has a file of its own until it takes the record's place.
+        files().count((name, _) => name.starts_with("bench/")) > 2
+      },
+    )
+
+    if operation == 120 { expect was_saving is none }  // So every moment is tried.
+    if was_saving is some(is_saving) and (is_disk_failing or not is_saving) {
+      expect read_file("bench/a17.answers") == "swollen yes\n"
+    }
   })
 }
 

@@ -1,8 +1,10 @@
 // Takes one laptop through several runs of the real main, on generated rules files, and compares
 // its record and its line in the list with the model.
 import random
-import server/scenarios { CommandResult, read_file, run_command, write_file }
-import ./conversations { expected_prompt, listed_unknowns, random_move }
+import server/scenarios {
+  CommandResult, becomes_true, read_file, remove_file, run_command, start_command, write_file,
+}
+import ./conversations { Turn, expected_prompt, listed_unknowns, random_move }
 import ./main
 import ./model { Rules, Sheet, record_lines }
 import ./rule_files { pick, random_file }
@@ -38,6 +40,14 @@ fn check_standing(rules: Rules, record: Sheet) {
   expect (read_file("bench/a1.answers") else "") == record_lines(record).join("")
 }
 
+fn typed(turns: [Turn]) -> Text { turns.map(turn => "{turn.line}\n").join("") }
+
+fn echo(turn: Turn) -> Text { "{turn.line.replace("\t", "\u{fffd}")}\n" }
+
+fn printed(turns: [Turn]) -> Text {
+  turns.map(turn => "{echo(turn)}{turn.reply}{turn.prompt}").join("")
+}
+
 test "stopping and carrying on is the same as never stopping" (seed: u32) with scenarios {
   talk = conversations.converse(seed, has_given: each(false, true))
   var rng = random.new(seed)
@@ -45,11 +55,8 @@ test "stopping and carrying on is the same as never stopping" (seed: u32) with s
     write_file("rules", talk.file.text)
     var start = "{talk.first_listing}\n{talk.opening}{talk.first_prompt}"
     for turns in talk.turns.chunks(rng.between(1, 12)) {
-      input = turns.map(turn => "{turn.line}\n").join("")
-      replies =
-        turns.map(turn => "{turn.line.replace("\t", "\u{fffd}")}\n{turn.reply}{turn.prompt}")
-      expect open(input, talk.options).stdout.trim_suffix("Stopped before a verdict.\n")
-        == "Laptop a1\n{start}{replies.join("")}\n"
+      expect open(typed(turns), talk.options).stdout.trim_suffix("Stopped before a verdict.\n")
+        == "Laptop a1\n{start}{printed(turns)}\n"
 
       last = turns[turns.size - 1]
       check_standing(talk.file.meaning, last.after)
@@ -87,6 +94,52 @@ test "whichever rules are used, a line stays until it's replaced or taken back" 
 
       expect open(input).stderr == ""
       check_standing(file.meaning, record)
+    }
+  })
+}
+
+test "a run stops at its next save just when the record is no longer as it left it" (seed: u32)
+    with scenarios {
+  talk = conversations.converse(seed, has_given: each(false, true))
+  var rng = random.new(seed)
+  pause = rng.below(8)
+  (earlier, later) = (talk.turns[..pause], talk.turns[pause..pause + 8])
+  next_save = later.find_where(turn => turn.move is :answer | :change(_) | :undo(_))
+  scenarios.run(main.main, autostart: false, () => {
+    write_file("rules", talk.file.text)
+    process = start_command("rules --records bench --laptop a1{talk.options}")
+    process.type_text(typed(earlier))
+    so_far = "Laptop a1\n{talk.first_listing}\n{talk.opening}{talk.first_prompt}{printed(earlier)}"
+    expect becomes_true(10s, () => process.stdout() == so_far)
+
+    // The record that's put in its place may even be the one that the run is about to save.
+    left = read_file("bench/a1.answers")
+    put = pick<Text?>(edit rng, [
+      left,
+      none,
+      "",
+      "not a record",
+      left.map(text => text.replace("\n", "\r\n")),
+      record_lines(later[next_save else 0].after).join(""),
+      record_lines(pick(edit rng, talk.turns).after).join(""),
+    ])
+    remove_file("bench/a1.answers")
+    if put is some(text) { write_file("bench/a1.answers", text) }
+
+    process.type_text(typed(later))
+    process.close_input()
+    exit_code = process.wait_for_exit(10s)
+    if put != left or next_save is none {
+      expect read_file("bench/a1.answers") == put
+    } else {
+      expect read_file("bench/a1.answers") == record_lines(later[later.size - 1].after).join("")
+    }
+
+    if put != left and next_save is some(at) {
+      expect process.stdout() == "{so_far}{printed(later[..at])}{echo(later[at])}"
+      expect exit_code == 2 and process.stderr().contains("laptop a1's record changed")
+    } else {
+      expect process.stdout().starts_with("{so_far}{printed(later)}\n") and process.stderr() == ""
     }
   })
 }
