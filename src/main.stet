@@ -1,4 +1,5 @@
 import cli
+import file_changes { Snapshot }
 import io
 import printf
 import scan
@@ -12,6 +13,12 @@ import ./records
 import ./review
 import ./rulebook { Rulebook }
 import ./shelf
+
+// No file is replaced or removed but by a call that first compares it with what's expected there.
+claim never uses files except [
+  files.read, io.make_folders, io.open_to_write, io.File.lock, Snapshot.replace_if_unchanged,
+  Snapshot.remove_if_unchanged,
+]
 
 const exit_no_verdict: u8 = 1
 const exit_error: u8 = 2
