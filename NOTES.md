@@ -24,6 +24,7 @@
 12. The list says of each laptop just what opening it would, and changes nothing.
 13. A given answer counts just as one that I typed does.
 14. A command that's refused saves nothing.
+15. A run never saves over a change that it finds in the record.
 
 ## Other rules that a user would notice
 
@@ -64,6 +65,11 @@
 - A record may have CR LF, a byte-order mark, extra spaces or no last line break, which the next
   save tidies. A blank line, a capital in a name, a control character and bytes that aren't UTF-8
   are refused. Only the first mistake in a record is reported.
+- A record has changed if any byte differs, even a line ending. Only a line that would save looks, so
+  `why`, `answers` and `done` still go by the run's own answers. A record that appears just before
+  given answers are saved stops the run in the same way.
+- A failed save is put back only over what it wrote. If the record is something else by then, it's
+  left, and the error says that the line may or may not have been saved.
 - Taking back an answer that replaced a line that was set aside doesn't bring that line back.
 - A laptop has no record until its first answer, and an empty one once its last is taken back. A
   record whose lines are all set aside isn't empty, and is listed.

@@ -106,6 +106,10 @@ Verdict: repair
   may or may not have been saved.
 - **One run at a time** can have a laptop open, and a second is refused. The hidden `.TAG.lock`
   files stay in the folder, and never need clearing, even after a crash.
+- **If the record changes, appears or goes** while its laptop is open, as a restore or an editor can
+  make it, the next line that would save gets no reply. The run stops with exit 2 and leaves the
+  record untouched, and opening the laptop again carries on from the record as it is. An identical
+  copy is no change. The limit is that a change during a save can still be lost.
 - **If the rules have changed,** an answer whose check is gone or no longer allows it is shown under
   "Set aside". It counts for nothing, `change` and `undo` don't see it, and its check may be asked
   for. It stays in the record until a new answer to that check replaces it, and counts again under
@@ -275,6 +279,10 @@ above has an example.
   reading them from it are only tested.
 - Opening a laptop takes a lock before it reads the record. That the lock keeps a second run out,
   for the whole of the first, is only tested.
+- Nothing replaces or removes a file but the two library calls that first compare it with the bytes
+  that they're given. A save gives them the laptop's copy of its file, and then keeps what it wrote
+  as that copy. Putting a record back gives them what the failed save wrote. That the copy begins as
+  the file that was read, that a difference is noticed and that the run then stops are only tested.
 - A save fails if writing the file does. That the run then stops with an error, and that each answer
   is saved before its reply, are only tested.
 - The list only reads files. A laptop's group matches the next step for its answers: a question, a
@@ -283,9 +291,9 @@ above has an example.
 
 So it's tested, and not proved, that a saved answer isn't lost, that carrying on is the same as
 never stopping, and that the list agrees with opening the laptop. src/bench.tests tries a kill, a
-power cut, a failing disk and a second terminal. src/handovers.tests stops and carries on generated
-conversations, under changing rules. REVIEWS.md has a known bug: if a record, its lock file or the
-folder is replaced while that laptop is open, the run can overwrite newer answers without warning.
+power cut, a failing disk, a second terminal and a record that's written before each file operation.
+src/handovers.tests stops and carries on generated conversations, under changing rules, and replaces
+their records partway through.
 
 **Given answers**
 

@@ -16,7 +16,11 @@ import ./shelf
 
 // No file is replaced or removed but by a call that first compares it with what's expected there.
 claim never uses files except [
-  files.read, io.make_folders, io.open_to_write, io.File.lock, Snapshot.replace_if_unchanged,
+  files.read,
+  io.make_folders,
+  io.open_to_write,
+  io.File.lock,
+  Snapshot.replace_if_unchanged,
   Snapshot.remove_if_unchanged,
 ]
 

@@ -1,5 +1,5 @@
 #!/bin/sh
-# Runs $PROGRAM on a real folder of records: with a real lock and kill, and at a large size.
+# Runs $PROGRAM on a real folder of records: with a real lock, kill and swap, and at a large size.
 set -eu
 
 cat > rules <<'END'
@@ -11,20 +11,24 @@ strip if wet and not boots
 otherwise reuse
 END
 
-# One run answers a question and waits. A second is refused until the first is killed.
+# Starts a run on a laptop, answers one question and leaves it waiting.
 mkfifo keys
-: > first
-"$PROGRAM" rules --records bench --laptop a1 < keys > first &
-pid=$!
-exec 3> keys
-echo yes >&3
-tries=0
-until grep -q '^boots' first; do
-  tries=$((tries + 1))
-  test "$tries" -lt 300
-  sleep 0.1
-done
+start() {
+  : > first
+  "$PROGRAM" rules --records "$1" --laptop a1 < keys > first 2> errors &
+  pid=$!
+  exec 3> keys
+  echo yes >&3
+  tries=0
+  until grep -q '^boots' first; do
+    tries=$((tries + 1))
+    test "$tries" -lt 300
+    sleep 0.1
+  done
+}
 
+# A second run is refused until the first is killed.
+start bench
 code=0
 echo undo | "$PROGRAM" rules --records bench --laptop a1 2> out || code=$?
 test "$code" = 2
@@ -37,6 +41,38 @@ wait "$pid" 2> /dev/null || true
 exec 3>&-
 echo no | "$PROGRAM" rules --records bench --laptop a1 > out
 printf 'wet yes\nboots no\n' | diff - bench/a1.answers
+
+# Answers the waiting run's second question, and checks its exit code.
+finish() {
+  echo no >&3
+  exec 3>&-
+  code=0
+  wait "$pid" || code=$?
+  test "$code" = "$1"
+}
+
+# A folder that's swapped for a copy is no change, until a second run saves in it.
+start same
+mv same same.old && cp -R same.old same
+finish 0
+printf 'wet yes\nboots no\n' | diff - same/a1.answers
+
+start swapped
+mv swapped swapped.old && cp -R swapped.old swapped
+echo 'change wet no' | "$PROGRAM" rules --records swapped --laptop a1 > out
+finish 2
+grep -q "laptop a1's record changed" errors
+echo 'wet no' | diff - swapped/a1.answers
+
+# A record has gone if its folder has, or if something that isn't a record has taken its place.
+for damage in 'rm -r gone' 'rm -r gone; touch gone' 'rm -r gone; mkdir -p gone/a1.answers'; do
+  rm -rf gone
+  start gone
+  sh -c "$damage"
+  finish 2
+  grep -q "laptop a1's record changed" errors
+  test ! -f gone/a1.answers
+done
 
 # 20,000 laptops.
 mkdir many
