@@ -223,6 +223,126 @@ test "with no verdict, the notes that aren't ruled out are shown too" with scena
   check_interview(rules, "?\n2020\n?\n", 1, output)
 }
 
+test "a rule that holds for a lower outcome shows its note, with or without a verdict"
+    with scenarios {
+  rules = """
+    outcome strip "Strip it."
+    outcome repair "Repair it."
+    check swollen 5s "Is the battery swollen?"
+    check old 20s "Is it from before 2015?"
+    strip if old
+    repair if swollen because "Fire risk."
+    """
+  output = """
+    Is the battery swollen? (about 5s)
+    swollen [yes/no/?]> yes
+
+    Is it from before 2015? (about 20s)
+    old [yes/no/?]> yes
+
+    Verdict: strip
+    Strip it.
+
+    Also found:
+      Line 6 holds. Fire risk.
+
+    Reasons:
+      strip holds.
+        Line 5 needs old, and you answered yes.
+
+    [done]> change old ?
+    Changed old from yes to can't tell. Kept your 1 other answer.
+    Withdrawn:
+      strip holds
+      the verdict is strip
+
+    No verdict: ask a repairer.
+    Still possible: strip, repair
+    You couldn't tell: old
+
+    Also found:
+      Line 6 holds. Fire risk.
+
+    Reasons:
+      strip is undecided.
+        Line 5 needs old, but you couldn't tell.
+    """
+  check_interview(rules, "yes\nyes\nchange old ?\n", 1, output)
+}
+
+test "a second rule that holds shows its note, unless the reasons give it" with scenarios {
+  rules = """
+    outcome strip "Strip it."
+    outcome reuse "Reuse it."
+    check swollen 5s "Is the battery swollen?"
+    check old 20s "Is it from before 2015?"
+    strip if old because "Too old."
+    strip if swollen because "Fire risk."
+    otherwise reuse because "Nothing is wrong."
+    """
+  output = """
+    Is the battery swollen? (about 5s)
+    swollen [yes/no/?]> ?
+
+    Is it from before 2015? (about 20s)
+    old [yes/no/?]> yes
+
+    Verdict: strip
+    Strip it.
+
+    Not ruled out:
+      Line 6, since you couldn't tell swollen. Fire risk.
+
+    Reasons:
+      strip holds. Too old.
+        Line 5 needs old, and you answered yes.
+
+    [done]> change swollen yes
+    Changed swollen from can't tell to yes. Kept your 1 other answer.
+
+    Verdict: strip
+    Strip it.
+
+    Also found:
+      Line 6 holds. Fire risk.
+
+    Reasons:
+      strip holds. Too old.
+        Line 5 needs old, and you answered yes.
+
+    [done]> change old no
+    Changed old from yes to no. Kept your 1 other answer.
+
+    Verdict: strip
+    Strip it.
+
+    Reasons:
+      strip holds. Fire risk.
+        Line 6 needs swollen, and you answered yes.
+
+    [done]> change swollen no
+    Changed swollen from yes to no. Kept your 1 other answer.
+    Withdrawn:
+      strip holds
+      the verdict is strip
+
+    Verdict: reuse
+    Reuse it.
+
+    Reasons:
+      reuse holds, as no other outcome does. Nothing is wrong.
+      strip is ruled out.
+        Line 5 needs old, but you answered no.
+        Line 6 needs swollen, but you answered no.
+    """
+  check_interview(
+    rules,
+    "?\nyes\nchange swollen yes\nchange old no\nchange swollen no\n",
+    0,
+    output,
+  )
+}
+
 test "the exit code says how the interview ended" with scenarios {
   with_example(() => {
     expect run_command("rules", input: "yes\n").exit_code == 0
