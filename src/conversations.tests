@@ -384,6 +384,20 @@ test "an ending shows each note that making the unknown checks could settle, and
   }
 }
 
+test "an ending shows the note of each rule whose conditions the answers meet, once" (seed: u32) {
+  talk = converse(seed, has_given: each(false, true))
+  rules = talk.file.meaning
+  for turn in talk.turns {
+    if rules.next_check(turn.after) is not none { continue }
+    for rule in rules.rules {
+      note = rule.note else continue
+      if rule.conditions.is_empty() or rules.rule_truth(turn.after, rule) != :yes { continue }
+      expect turn.opening.count(note) == 1
+      if turn.step() is some(ending) { expect ending.count(note) == 1 }
+    }
+  }
+}
+
 // --- Reviewing and revising answers
 
 // An `otherwise` is left out, since it holds whatever the answers are.
