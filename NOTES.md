@@ -25,6 +25,7 @@
 13. A given answer counts just as one that I typed does.
 14. A command that's refused saves nothing.
 15. A run never saves over a change that it finds in the record.
+16. No ending leaves out the note of a rule whose conditions my answers meet.
 
 ## Other rules that a user would notice
 
@@ -32,7 +33,8 @@
   still undecided.
 - A rule that's stuck on a "can't tell" is still asked about if its failing would clear the way for
   a lower outcome.
-- If several rules for a fact hold, the reasons give only the first, and only its note.
+- If several rules for a fact hold, the reasons give only the first. The others' notes are under
+  "Also found", which is in the order of the file, and has no heading if it has no lines.
 - Of two checks that take as long, the one that's written first is asked first.
 - With no verdict, an outcome is "still possible" unless it's ruled out or one above it holds.
 - "You couldn't tell" lists each such check that a still possible outcome hangs on. The reasons

@@ -54,11 +54,15 @@ Reasons:
     Line 10 needs not powers_on, and you answered no.
 ```
 
-If a "can't tell" leaves a rule with a `because` note undecided, the ending shows that note just
-before its reasons, whether or not there's a verdict. A rule that only waits on checks that weren't
-asked for isn't listed.
+Whether or not there's a verdict, an ending has up to two lists of `because` notes just before its
+reasons. "Also found" has each rule that holds, for a fact or any outcome, unless the reasons already
+give it or it's an `otherwise`. "Not ruled out" has each rule that a "can't tell" leaves undecided. A
+rule that only waits on checks that weren't asked for isn't listed.
 
 ```text
+Also found:
+  Line 6 holds. Fire risk.
+
 Not ruled out:
   Line 11, since you couldn't tell wet. A board costs too much.
 ```
@@ -260,6 +264,14 @@ above has an example.
 - Each rule picked for `why` is undecided and needs the check, and the verdict that it names is
   within reach. That the rules join up into a chain is only tested.
 
+**Also found**
+
+- The rules picked for "Also found" are just those that hold and have a note, other than an
+  `otherwise` and those that the reasons give as holding. They're in the order of their lines.
+- So the note of every rule whose conditions are met is picked, or is a reason's note. This assumes
+  that no two rules begin on the same line. That every ending prints each of those notes, once, is
+  only tested.
+
 **Not ruled out**
 
 - The rules picked for "Not ruled out" are just those that are undecided, have a note and hang on a
@@ -315,8 +327,9 @@ tries refusals, a second terminal, crashes and a failing disk.
 from its rule, the loop that puts each step to the volunteer, the exit code, the list after "You
 couldn't tell", and the printed text. Besides examples, the tests generate rules files with choices,
 numbers, negations and equal times, and hold a generated conversation about each. Its prompts,
-verdicts, reasons, "Not ruled out", `why`, `answers` and "Withdrawn:" are compared with a plain
-model that shares no code with the program (src/conversations.tests). Those files have at most six
-checks, so test/large.sh runs some very large ones. That the program never panics isn't proved.
+verdicts, reasons, "Also found", "Not ruled out", `why`, `answers` and "Withdrawn:" are compared
+with a plain model that shares no code with the program (src/conversations.tests). Those files have
+at most six checks, so test/large.sh runs some very large ones. That the program never panics isn't
+proved.
 
 **Checked on every load** is that the checks are in order of time, and that the rules have no circle.

@@ -241,6 +241,20 @@ fn check_reasons(rules: Rules, sheet: Sheet, ending: Str, outcomes: [Text]) -> S
   cited
 }
 
+// Returns what comes first of the notes before an ending's reasons.
+fn also_found(rules: Rules, sheet: Sheet, ending: Str) -> Text {
+  reasons = ending.cut_text("\n\nReasons:\n").1 else panic("there are no reasons in {ending}")
+  var lines = ""
+  for rule in rules.rules {
+    note = rule.note else continue
+    if rule.conditions.is_empty() or rules.rule_truth(sheet, rule) != :yes { continue }
+    if reasons.contains("    Line {rule.line} needs ") { continue }
+    lines.add("  Line {rule.line} holds. {note}\n")
+  }
+
+  if lines.is_empty() { "" } else { "Also found:\n{lines}\n" }
+}
+
 // Returns what an ending has just before its reasons.
 fn not_ruled_out(rules: Rules, sheet: Sheet) -> Text {
   unknown = rules.checks
@@ -268,7 +282,8 @@ test "the reasons that are printed are true, and are enough for the verdict" (se
     at = rules.outcomes.find(verdict) else panic("a verdict is an outcome")
     cited = check_reasons(rules, turn.after, ending, rules.outcomes[..at + 1])
     expect rules.verdict(cited) == verdict
-    expect ending.contains(" it.\n\n{not_ruled_out(rules, turn.after)}Reasons:\n  {verdict} holds")
+    notes = also_found(rules, turn.after, ending) + not_ruled_out(rules, turn.after)
+    expect ending.contains(" it.\n\n{notes}Reasons:\n  {verdict} holds")
   }
 }
 
@@ -327,8 +342,8 @@ test "with no verdict, it truly says what's still possible and what's in the way
       "Still possible: {possible.join(", ")}\nYou couldn't tell: {unknown.join(", ")}"
     }
 
-    expect ending.cut_text("Reasons:\n").0
-      == "No verdict: ask a repairer.\n{summary}\n\n{not_ruled_out(rules, sheet)}"
+    notes = also_found(rules, sheet, ending) + not_ruled_out(rules, sheet)
+    expect ending.cut_text("Reasons:\n").0 == "No verdict: ask a repairer.\n{summary}\n\n{notes}"
   }
 }
 

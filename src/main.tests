@@ -343,6 +343,186 @@ test "a second rule that holds shows its note, unless the reasons give it" with 
   )
 }
 
+const hazards: Str = """
+  outcome strip "Strip it."
+  outcome repair "Repair it."
+  outcome reuse "Reuse it."
+  check swollen 5s "Is the battery swollen?"
+  check glass 10s "Is there broken glass?"
+  check wet 15s "Is it wet?"
+  check loose 15s "Is a hinge loose?"
+  check year 20s "What year is on the label?" from 1990 to 2100
+  repair if hazard because "A repairer has to make it safe."
+  hazard if wet because "Don't plug it in."
+  hazard if swollen because "Fire risk."
+  hazard if glass because "Wear gloves."
+  repair if loose
+  strip if year < 2015 because "Too old."
+  otherwise reuse because "Nothing is wrong."
+  """
+
+fn with_hazards(scene: fn()) {
+  scenarios.run(main, autostart: false, () => {
+    write_file("rules", hazards)
+    scene()
+  })
+}
+
+test "the notes of facts and outcomes that hold are listed in the order of the file"
+    with scenarios {
+  output = """
+    Your answers:
+      glass    yes   Is there broken glass?
+      swollen  yes   Is the battery swollen?
+      loose    yes   Is a hinge loose?
+      year     2012  What year is on the label?
+    What follows:
+      hazard holds
+      repair holds
+      strip holds
+      the verdict is strip
+
+    Type ? if you can't tell, why to see why a check matters, or help for more.
+
+    Verdict: strip
+    Strip it.
+
+    Also found:
+      Line 9 holds. A repairer has to make it safe.
+      Line 11 holds. Fire risk.
+      Line 12 holds. Wear gloves.
+
+    Reasons:
+      strip holds. Too old.
+        Line 14 needs year < 2015, and you answered 2012.
+
+    [done]> done
+
+    """
+  with_hazards(() => {
+    expect run_command(
+      "rules --given glass=yes --given swollen=yes --given loose=yes --given year=2012",
+      input: "done\n",
+    ) == CommandResult { exit_code: 0, stdout: output }
+  })
+}
+
+test "what's also found comes before what's not ruled out, and follows a change" with scenarios {
+  output = """
+    Type ? if you can't tell, why to see why a check matters, or help for more.
+
+    Is the battery swollen? (about 5s)
+    swollen [yes/no/?]> ?
+
+    Is there broken glass? (about 10s)
+    glass [yes/no/?]> yes
+
+    What year is on the label? (about 20s)
+    year [1990 to 2100, or ?]> 2012
+
+    Verdict: strip
+    Strip it.
+
+    Also found:
+      Line 9 holds. A repairer has to make it safe.
+      Line 12 holds. Wear gloves.
+
+    Not ruled out:
+      Line 11, since you couldn't tell swollen. Fire risk.
+
+    Reasons:
+      strip holds. Too old.
+        Line 14 needs year < 2015, and you answered 2012.
+
+    [done]> change year 2021
+    Changed year from 2012 to 2021. Kept your 2 other answers.
+    Withdrawn:
+      strip holds
+      the verdict is strip
+
+    Verdict: repair
+    Repair it.
+
+    Not ruled out:
+      Line 11, since you couldn't tell swollen. Fire risk.
+
+    Reasons:
+      repair holds. A repairer has to make it safe.
+        Line 9 needs hazard, and hazard holds.
+      hazard holds. Wear gloves.
+        Line 12 needs glass, and you answered yes.
+      strip is ruled out.
+        Line 14 needs year < 2015, but you answered 2021.
+
+    [done]> undo glass
+    Took back glass, which was yes. Kept your 2 other answers.
+    Withdrawn:
+      hazard holds
+      repair holds
+      the verdict is repair
+
+    Is there broken glass? (about 10s)
+    glass [yes/no/?]> 
+    Stopped before a verdict.
+
+    """
+  with_hazards(() => {
+    expect run_command("rules", input: "?\nyes\n2012\nchange year 2021\nundo glass\n")
+      == CommandResult { exit_code: 3, stdout: output }
+  })
+}
+
+test "a laptop that's opened at its ending shows what's also found" with scenarios {
+  output = """
+    Laptop d4
+    Your answers:
+      glass  yes   Is there broken glass?
+      wet    yes   Is it wet?
+      year   2012  What year is on the label?
+    What follows:
+      hazard holds
+      repair holds
+      strip holds
+      the verdict is strip
+
+    Type ? if you can't tell, why to see why a check matters, or help for more.
+
+    Verdict: strip
+    Strip it.
+
+    Also found:
+      Line 9 holds. A repairer has to make it safe.
+      Line 10 holds. Don't plug it in.
+      Line 12 holds. Wear gloves.
+
+    Reasons:
+      strip holds. Too old.
+        Line 14 needs year < 2015, and you answered 2012.
+
+    [done]> change wet no
+    Changed wet from yes to no. Kept your 2 other answers.
+
+    Verdict: strip
+    Strip it.
+
+    Also found:
+      Line 9 holds. A repairer has to make it safe.
+      Line 12 holds. Wear gloves.
+
+    Reasons:
+      strip holds. Too old.
+        Line 14 needs year < 2015, and you answered 2012.
+
+    [done]> done
+
+    """
+  with_hazards(() => {
+    write_file("bench/d4.answers", "glass yes\nwet yes\nyear 2012\n")
+    expect run_command("rules --records bench --laptop d4", input: "change wet no\ndone\n")
+      == CommandResult { exit_code: 0, stdout: output }
+  })
+}
+
 test "the exit code says how the interview ended" with scenarios {
   with_example(() => {
     expect run_command("rules", input: "yes\n").exit_code == 0

@@ -3,7 +3,7 @@ import ./doubts
 import ./meaning { has_status, shows_condition, shows_fact, shows_rule, shows_verdict }
 import ./readings
 import ./reasoning { Answers, Findings, Status }
-import ./rulebook { Condition, Rule, Rulebook }
+import ./rulebook { Condition, Rule, Rulebook, has_distinct_lines }
 
 part proofs/reasons
 
@@ -96,8 +96,8 @@ pub fn verdict(book: Rulebook, answers: Answers, winner: Size) -> Text {
 
   outcome = book.outcomes[winner]
   findings = reasoning.work_out(book, answers)
-  text = render(verdict_reasons(winner, findings), findings)
-  "Verdict: {book.facts[outcome.fact].name}\n{outcome.advice}\n\n{not_ruled_out(findings)}{text}"
+  text = explain(verdict_reasons(winner, findings), findings)
+  "Verdict: {book.facts[outcome.fact].name}\n{outcome.advice}\n\n{text}"
 }
 
 // Returns why the winner holds, and then why each outcome above it doesn't.
@@ -136,7 +136,7 @@ pub fn no_verdict(book: Rulebook, answers: Answers) -> Text {
     text.add("You couldn't tell: {unknowns(possible, findings)}\n")
   }
 
-  "{text}\n{not_ruled_out(findings)}{render(reasons, findings)}"
+  "{text}\n{explain(reasons, findings)}"
 }
 
 // Says in a few words why there's no verdict.
@@ -155,6 +155,70 @@ fn unknowns(possible: [Size], findings: Findings) -> Text {
     .filter(check => findings.answers.get(check) == :cant_tell)
     .map(check => copy findings.book.checks[check].name)
     .join(", ")
+}
+
+// Returns what every ending closes with: the notes that its reasons leave out, and then the
+// reasons.
+fn explain(reasons: [Reason], findings: Findings) -> Text {
+  proved require findings.is_complete()
+  proved require every reason in reasons { is_true_reason(findings.book, findings.answers, reason) }
+
+  lines = also_found(reasons, findings).map(rule => {
+    note = rule.note else panic("only a rule with a note is listed")
+    "  Line {rule.line} holds. {note}\n"
+  })
+
+  found = if lines.is_empty() { "" } else { "Also found:\n{lines.join("")}\n" }
+  "{found}{not_ruled_out(findings)}{render(reasons, findings)}"
+}
+
+// An `otherwise` has no conditions, and holds whatever the answers are.
+spec fn is_noted_and_met(book: Rulebook, answers: Answers, rule: Rule) -> Bool {
+  (any fact in book.facts { fact.rules.has(rule) })
+    and rule.note is not none
+    and not rule.conditions.is_empty()
+    and shows_rule(book, answers, :already, book.facts.size, rule, true)
+}
+
+spec fn gives_as_holding(reasons: [Reason], line: Int) -> Bool {
+  any reason in reasons {
+    reason.status == :holding and any ground in reason.grounds { ground.line == line }
+  }
+}
+
+fn also_found(reasons: [Reason], findings: Findings) -> List<Rule> {
+  spec book = findings.book
+  spec answers = findings.answers
+  proved require findings.is_complete()
+  proved require every reason in reasons { is_true_reason(book, answers, reason) }
+
+  // Just the rules that hold and have a note, but for those that the reasons give, in the order of
+  // the file.
+  claim every rule: Rule {
+    result.has(rule)
+      == (is_noted_and_met(book, answers, rule) and not gives_as_holding(reasons, rule.line))
+  }
+
+  claim every at in 1..result.size { result[at - 1].line <= result[at].line }
+
+  // No note of a rule that the answers meet is lost between this list and the reasons.
+  claim every rule: Rule {
+    if has_distinct_lines(book.facts) and is_noted_and_met(book, answers, rule) {
+      result.has(rule) or any reason in reasons { reason.note == rule.note }
+    }
+  }
+
+  holding = reasons.filter(reason => reason.status == :holding)
+  given = Set.of(holding.flat_map(reason => reason.grounds.map(ground => ground.line)))
+  var found = findings.book.facts.flat_map(fact => fact.rules.filter(rule => {
+    rule.note is not none
+      and not rule.conditions.is_empty()
+      and not given.has(rule.line)
+      and findings.rule_way(rule, true) == :reached
+  }))
+
+  found.sort_by(rule => rule.line)
+  found
 }
 
 // Returns the notes that a can't tell leaves open and then a blank line, or nothing if there's

@@ -51,6 +51,17 @@ pub spec fn has_distinct_names(checks: [Check]) -> Bool {
   }
 }
 
+// Each statement of a file begins on a line of its own.
+pub spec fn has_distinct_lines(facts: [Fact]) -> Bool {
+  every a in facts {
+    every b in facts {
+      every x in a.rules {
+        every y in b.rules { x.line != y.line or x == y }
+      }
+    }
+  }
+}
+
 // Returns each check's position by its name.
 pub fn Rulebook.check_positions(self) -> Map<Text, Size> {
   claim every name, at in result { at < @checks.size and @checks[at].name == name }

@@ -26,6 +26,13 @@ sed 's/^f.*/& because "Note."/' deep > noted
 printf '%s\n' '?' 'change wet no' | "$PROGRAM" noted > out
 test "$(grep -c "since you couldn't tell wet. Note.$" out)" = 50001
 
+# They all hold too. If another rule gives the verdict, the reasons cite none of them.
+{ echo 'strip if wet'; cat noted; } > aside
+echo yes | "$PROGRAM" aside > out
+test "$(grep -c '^  Line [0-9]* holds. Note.$' out)" = 50001
+echo yes | "$PROGRAM" noted > out
+test "$(grep -c 'Note.$' out)" = 50001
+
 # 2,000 checks, all of which are needed. They're written slowest first.
 {
   header
