@@ -533,6 +533,34 @@ test "the exit code says how the interview ended" with scenarios {
   })
 }
 
+test "an old batch's laptop is still asked about its battery" with scenarios {
+  with_example(() => {
+    unanswered = run_command("rules --given year=2010")
+    expect unanswered.exit_code == 3 and unanswered.stdout.contains("\nswollen [yes/no/?]> ")
+    expect run_command("rules --given year=2010", input: "no\n").stdout
+      .contains("\nVerdict: strip\n")
+
+    swollen = run_command("rules --given year=2010", input: "yes\n").stdout
+    expect swollen.contains(
+      "\nVerdict: isolate\nKeep it unplugged, and put it in the fire-safe box.\n"
+    )
+    expect swollen.contains(
+      "\n  isolate holds. It's a fire risk. Don't plug it in, and tell a repairer now.\n"
+    )
+  })
+}
+
+test "a doubt about the battery goes straight to a repairer, and the list says so" with scenarios {
+  with_example(() => {
+    doubted = run_command("rules --records bench --laptop a", input: "?\nsound\nno\n2012\n")
+    write_file("bench/b.answers", "swollen ?\ncasing sound\nliquid no\nyear 2012\n")
+    expect run_command("rules --records bench --list").stdout
+      == "For a repairer:\n  a: couldn't tell swollen\n  b: couldn't tell swollen\n"
+    expect doubted.exit_code == 1
+      and doubted.stdout.contains("]> ?\n\nNo verdict: ask a repairer.\n")
+  })
+}
+
 test "a repairer is told of an unknown check that only a lower outcome needs" with scenarios {
   with_example(() => {
     // If it turns out to power on, the casing can still decide between repair and reuse.
