@@ -1,4 +1,5 @@
 // These tests run the real main on a simulated machine.
+import random
 import server/scenarios { CommandResult, becomes_true, run_command, start_command, write_file }
 import ./conversations
 import ./model { Sheet }
@@ -559,6 +560,49 @@ test "a doubt about the battery goes straight to a repairer, and the list says s
     expect doubted.exit_code == 1
       and doubted.stdout.contains("]> ?\n\nNo verdict: ask a repairer.\n")
   })
+}
+
+// Returns any answers at all, as typing, --given or an older record could leave them.
+fn random_answers(edit rng: random.Rng, book: Rulebook) -> Answers {
+  var answers = Answers()
+  for at, check in book.checks {
+    reading = match check.scale {
+      :yes_no => rng.below(2)
+      :choices(choices) => rng.below(choices.size)
+      :numbers(low, high) => rng.between(low, high)
+    }
+
+    if rng.chance(0.2) { continue }
+    answers[at] = if rng.chance(0.2) { :cant_tell } else { :reading(reading) }
+  }
+
+  answers
+}
+
+test "with the example rules, no laptop is shelved until its battery is said not to be swollen" (
+  seed: u32,
+) {
+  var rng = random.new(seed)
+  book = loader.load(example.utf8_lossy())
+  swollen = book.check_positions()["swollen"]
+  for _ in 0..100 {
+    answers = random_answers(edit rng, book)
+    opening = Interview(book, answers).opening()
+    if answers.get(swollen) == :reading(0) {
+      expect not opening.contains("fire risk")
+      continue
+    }
+
+    for shelf_name in ["strip", "repair", "reuse"] {
+      expect not opening.contains("Verdict: {shelf_name}")
+    }
+
+    expect opening.contains(match answers.get(swollen) {
+      none => "\nIs the battery swollen"
+      some(:cant_tell) => "\nNo verdict: ask a repairer.\n"
+      some(:reading(_)) => "\nVerdict: isolate\n"
+    })
+  }
 }
 
 test "a repairer is told of an unknown check that only a lower outcome needs" with scenarios {
