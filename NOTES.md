@@ -26,6 +26,8 @@
 14. A command that's refused saves nothing.
 15. A run never saves over a change that it finds in the record.
 16. No ending leaves out the note of a rule whose conditions my answers meet.
+17. With the example rules, no laptop is stripped, repaired or reused until I've said that its
+    battery isn't swollen.
 
 ## Other rules that a user would notice
 

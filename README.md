@@ -148,7 +148,7 @@ Changed memory_gb from 16 to 4. Kept your 1 other answer.
   that the record doesn't have. If the command itself was wrong, use `change` on each laptop that it
   began.
 - **If they're enough for an ending, nothing is asked.** With the example rules, `--given year=2010`
-  strips a laptop without asking about a swollen battery, so that rule's warning isn't shown.
+  isn't enough, since the battery has an outcome of its own above `strip`.
 - **A mistake is refused** with exit 2 before the folder is made: no `=`, an unknown check, an
   answer that the check doesn't allow, a "can't tell", or a check that's given twice. `--given`
   doesn't go with `--check` or `--list`.
@@ -185,6 +185,11 @@ otherwise reuse
 - **A condition** is `wet`, `not wet`, `screen is cracked`, `screen is not good`, or a number
   compared by `<`, `<=`, `=`, `>=` or `>`.
 - **`otherwise`** gives the last outcome to a laptop for which all the others are ruled out.
+
+**Put any safety rule under a first outcome of its own,** as examples/laptops.rules does with
+`isolate if swollen`. Then no other verdict comes until that rule has failed, and a "can't tell" that
+leaves it undecided sends the laptop to a repairer. If it shares an outcome or is lower down, another
+rule can give a verdict without its check being asked for, and the list calls that laptop decided.
 
 Names are made of lower-case letters, digits and `_`. In quotes, write `\"` for a quote. Before
 anything is asked, a file is refused, with the line and column, for:
@@ -331,5 +336,8 @@ verdicts, reasons, "Also found", "Not ruled out", `why`, `answers` and "Withdraw
 with a plain model that shares no code with the program (src/conversations.tests). Those files have
 at most six checks, so test/large.sh runs some very large ones. That the program never panics isn't
 proved.
+
+That the example rules strip, repair or reuse no laptop until `swollen` is `no` is tested on
+generated answers.
 
 **Checked on every load** is that the checks are in order of time, and that the rules have no circle.

@@ -1,9 +1,10 @@
 # A starting point for a workshop's own rules.
 
-# If rules for two outcomes hold, the one that's higher here wins.
-outcome strip  "Remove the drive for wiping, and put the rest on the parts shelf."
-outcome repair "Write the fault on its label, and put it on the repair shelf."
-outcome reuse  "Put it in the queue for wiping and a fresh install."
+# If rules for two outcomes hold, the one that's higher here wins. So safety comes first, on its own.
+outcome isolate "Keep it unplugged, and put it in the fire-safe box."
+outcome strip   "Remove the drive for wiping, and put the rest on the parts shelf."
+outcome repair  "Write the fault on its label, and put it on the repair shelf."
+outcome reuse   "Put it in the queue for wiping and a fresh install."
 
 # With the laptop unplugged.
 check swollen 5s "Is the battery swollen, so that the case or the touchpad bulges?"
@@ -39,8 +40,9 @@ cheap_fault if powers_on and battery_health < 60
 cheap_fault if powers_on and not keys_work
 cheap_fault if powers_on and not drive_passes
 
-strip if swollen
+isolate if swollen
   because "It's a fire risk. Don't plug it in, and tell a repairer now."
+
 strip if year < 2015
   because "It's too old to get security updates."
 strip if dead_board

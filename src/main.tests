@@ -16,7 +16,7 @@ fn with_example(scene: fn()) {
 test "the example rules have no mistakes" with scenarios {
   with_example(() => {
     expect run_command("rules --check")
-      == CommandResult { stdout: "No mistakes found in 3 outcomes, 21 rules and 12 checks.\n" }
+      == CommandResult { stdout: "No mistakes found in 4 outcomes, 21 rules and 12 checks.\n" }
   })
 }
 
@@ -527,7 +527,8 @@ test "a laptop that's opened at its ending shows what's also found" with scenari
 test "the exit code says how the interview ended" with scenarios {
   with_example(() => {
     expect run_command("rules", input: "yes\n").exit_code == 0
-    expect run_command("rules", input: "?\nsound\nno\n2021\nyes\ngood\nno\n").exit_code == 1
+    expect run_command("rules", input: "?\n").exit_code == 1
+    expect run_command("rules", input: "no\nsound\nno\n?\nyes\ngood\nno\n").exit_code == 1
 
     stopped = run_command("rules", input: each("no\n", "no\nquit\n"))
     expect stopped.exit_code == 3 and stopped.stdout.ends_with("\nStopped before a verdict.\n")
@@ -643,7 +644,7 @@ test "on a terminal, each question shows before its answer is typed" with scenar
     process = start_command("rules", has_terminal: true)
     expect becomes_true(1s, () => process.terminal_output().ends_with("swollen [yes/no/?]> "))
     process.type_text("yes\n")
-    expect becomes_true(1s, () => process.terminal_output().contains("Verdict: strip"))
+    expect becomes_true(1s, () => process.terminal_output().contains("Verdict: isolate"))
     process.type_text("done\n")
     expect process.wait_for_exit(1s) == 0
   })
