@@ -63,15 +63,16 @@
   then takes it back, and doesn't restore the one before.
 - If a change makes another check the quickest, the question that was waiting is put aside, and
   comes back if it still matters.
-- `quit` and the end of the input leave, as `done` does.
+- `quit` and the end of the input leave, as `done` does. A line is unfinished only if the input ends
+  before it does, so it can still be finished after one Ctrl-D.
 - A record's word counts if it could be typed as the answer, so `Y` and `unsure` do. It's never
   respelled, since other rules may read it differently.
 - A record may have CR LF, a byte-order mark, extra spaces or no last line break, which the next
   save tidies. A blank line, a capital in a name, a control character and bytes that aren't UTF-8
   are refused. Only the first mistake in a record is reported.
-- A record has changed if any byte differs, even a line ending. Only a line that would save looks, so
-  `why`, `answers` and `done` still go by the run's own answers. A record that appears just before
-  given answers are saved stops the run in the same way.
+- A record has changed if any byte differs, even a line ending. Only a line that would save looks,
+  so `why`, `answers` and `done` still go by the run's own answers. A record that appears just
+  before given answers are saved stops the run in the same way.
 - A failed save is put back only over what it wrote. If the record is something else by then, it's
   left, and the error says that the line may or may not have been saved.
 - Taking back an answer that replaced a line that was set aside doesn't bring that line back.

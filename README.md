@@ -28,6 +28,9 @@ Type the answer, or one of these. `change` and `undo` still work after the verdi
 | `undo`, `undo CHECK` | take back your latest answer, or any other |
 | `help`, `done` | list these, or leave |
 
+On a terminal, a line counts only once you press Enter. If you leave by Ctrl-D partway through an
+answer or a command, it counts for nothing. Piped input's last line counts without a line break.
+
 With the rules under "Writing rules":
 
 ```text
@@ -55,9 +58,9 @@ Reasons:
 ```
 
 Whether or not there's a verdict, an ending has up to two lists of `because` notes just before its
-reasons. "Also found" has each rule that holds, for a fact or any outcome, unless the reasons already
-give it or it's an `otherwise`. "Not ruled out" has each rule that a "can't tell" leaves undecided. A
-rule that only waits on checks that weren't asked for isn't listed.
+reasons. "Also found" has each rule that holds, for a fact or any outcome, unless the reasons
+already give it or it's an `otherwise`. "Not ruled out" has each rule that a "can't tell" leaves
+undecided. A rule that only waits on checks that weren't asked for isn't listed.
 
 ```text
 Also found:
@@ -187,9 +190,10 @@ otherwise reuse
 - **`otherwise`** gives the last outcome to a laptop for which all the others are ruled out.
 
 **Put any safety rule under a first outcome of its own,** as examples/laptops.rules does with
-`isolate if swollen`. Then no other verdict comes until that rule has failed, and a "can't tell" that
-leaves it undecided sends the laptop to a repairer. If it shares an outcome or is lower down, another
-rule can give a verdict without its check being asked for, and the list calls that laptop decided.
+`isolate if swollen`. Then no other verdict comes until that rule has failed, and a "can't tell"
+that leaves it undecided sends the laptop to a repairer. If it shares an outcome or is lower down,
+another rule can give a verdict without its check being asked for, and the list calls that laptop
+decided.
 
 Names are made of lower-case letters, digits and `_`. In quotes, write `\"` for a quote. Before
 anything is asked, a file is refused, with the line and column, for:
@@ -238,7 +242,8 @@ above has an example.
 - A check is asked for only if a chain of undecided rules leads to it from a verdict that's within
   reach, and no other such check is quicker. Of two that take as long, it's the one that's written
   first.
-- A verdict is the one that the rules give, whatever the unknown and unasked checks would have shown.
+- A verdict is the one that the rules give, whatever the unknown and unasked checks would have
+  shown.
 - There's a verdict as soon as the answers show one. It gives up just when none is within reach.
 - Each comparison, such as "at most", is met by just the right numbers. Reading `<`, `<=`, `=`, `>=`
   or `>` as the right comparison is only tested.
@@ -329,15 +334,16 @@ conversation is also held with given answers, and carried on by the same command
 tries refusals, a second terminal, crashes and a failing disk.
 
 **Only tested** are also the rest of reading the rules file, such as refusing a line that's cut off
-from its rule, the loop that puts each step to the volunteer, the exit code, the list after "You
-couldn't tell", and the printed text. Besides examples, the tests generate rules files with choices,
-numbers, negations and equal times, and hold a generated conversation about each. Its prompts,
-verdicts, reasons, "Also found", "Not ruled out", `why`, `answers` and "Withdrawn:" are compared
-with a plain model that shares no code with the program (src/conversations.tests). Those files have
-at most six checks, so test/large.sh runs some very large ones. That the program never panics isn't
-proved.
+from its rule, the loop that puts each step to the volunteer, dropping an unfinished line, the exit
+code, the list after "You couldn't tell", and the printed text. Besides examples, the tests generate
+rules files with choices, numbers, negations and equal times, and hold a generated conversation
+about each. Its prompts, verdicts, reasons, "Also found", "Not ruled out", `why`, `answers` and
+"Withdrawn:" are compared with a plain model that shares no code with the program
+(src/conversations.tests). Those files have at most six checks, so test/large.sh runs some very
+large ones. That the program never panics isn't proved.
 
 That the example rules strip, repair or reuse no laptop until `swollen` is `no` is tested on
 generated answers.
 
-**Checked on every load** is that the checks are in order of time, and that the rules have no circle.
+**Checked on every load** is that the checks are in order of time, and that the rules have no
+circle.

@@ -64,10 +64,27 @@ fn summary(book: Rulebook) -> Text {
   "No mistakes found in {outcomes}, {rules} and {book.checks.size.with_noun("check", "checks")}."
 }
 
+// Waits for the next line to end, and returns false if the input does first.
+fn has_whole_line(edit input: io.Reader) -> Bool {
+  var searched = 0
+  while input.fill(searched + 1) > searched {
+    if input.buffered()[searched..].has('\n') { return true }
+    searched = input.buffered().size
+  }
+
+  false
+}
+
+// On a terminal, a line that Enter didn't end may be just half of what was meant.
+fn read_line(edit input: io.Reader) -> List<u8>? {
+  if Terminal.is_terminal(:input) and not has_whole_line(edit input) { return none }
+  input.read_line()
+}
+
 // Returns none at the end of the input.
 fn read_reply(edit input: io.Reader, prompt: Str) -> Text? {
   io.write_stdout(prompt)
-  bytes = input.read_line() else {
+  bytes = read_line(edit input) else {
     io.write_stdout("\n")
     return none
   }
