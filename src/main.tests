@@ -75,6 +75,21 @@ test "a line that's cut off from its rule is refused" with scenarios {
   check_refused(two_outcomes + rules, message)
 }
 
+test "a choice that's cut off from its check is refused" with scenarios {
+  gap = each(`# check casing 10s "What state is the case in?" one of sound`, "")
+  rules = """
+    check screen 45s "How does the screen look?" one of good, cracked
+    {gap}
+      , broken
+    strip if screen is cracked
+    otherwise reuse
+    """
+  check_refused(
+    two_outcomes + rules,
+    "5:3: a blank line or a comment cuts this `,` off from its check: join it to the check, or put # before it too",
+  )
+}
+
 test "a rule that can never hold is refused" with scenarios {
   either = """
     check screen 45s "How does the screen look?" one of good, marked, cracked, blank
