@@ -222,12 +222,42 @@ test "blanking or commenting out lines changes no other rule, or is refused" (se
 
       book = load(changed.join(pick<Str>(edit rng, ["\n", "\r\n"]))) catch _ { continue }
       for line, rule in rules_by_line(book) {
-        // The generator indents just the lines that continue a rule.
+        // The generator indents just the lines that continue a statement.
         var end = line
         while end < lines.size and lines[end].starts_with(" ") { end += 1 }
         is_untouched = last < line - 1 or first >= end
         if is_untouched { expect rule == meant[line] }
       }
+    }
+  }
+}
+
+// A whole generated file seldom has two lists of choices in a row, so this has only checks.
+test "blanking or commenting out a check's lines changes no other check, or is refused" (
+  seed: u32,
+) {
+  var rng = random.new(seed)
+  rules = "strip if boots\notherwise reuse\n"
+  for _ in 0..40 {
+    above = random_check(edit rng, "a").1
+    lines = random_check(edit rng, "b").1.lines().map(line => "{line}")
+    below = random_check(edit rng, "c").1
+    meant = load("{declarations}{rules}{above}\n{below}").checks
+    for hidden in 1..1 << lines.size {
+      var changed = copy lines
+      for at, edit line in changed {
+        if ((hidden >> at) & 1) == 1 {
+          line = pick<Text>(edit rng, ["#{line}", " \t# {line}", "", " \t"])
+        }
+      }
+
+      text = ([above] + changed + [below]).join(pick<Str>(edit rng, ["\n", "\r\n"]))
+      book = load("{declarations}{rules}{text}") catch _ {
+        expect hidden < (1 << lines.size) - 1  // A check that's wholly commented out is no mistake.
+        continue
+      }
+
+      expect book.checks.filter(check => check.name != "b") == meant
     }
   }
 }

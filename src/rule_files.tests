@@ -58,7 +58,7 @@ fn some_of(edit rng: random.Rng, names: [Text], at_least: Size) -> List<Text> {
   chosen
 }
 
-// Returns a check, its line of the file, and each condition that a rule could put on it.
+// Returns a check, its text in the file, and each condition that a rule could put on it.
 pub fn random_check(edit rng: random.Rng, name: Str) -> (Check, Text, List<Condition>) {
   (seconds, written, time) = pick(edit rng, times)
   question = "What about {name}?"
@@ -73,7 +73,9 @@ pub fn random_check(edit rng: random.Rng, name: Str) -> (Check, Text, List<Condi
     :choices => {
       readings = some_of(edit rng, choice_names, 2)
       hint = "{readings.join("/")}/?"
-      line.add(" one of {readings.join(", ")}")
+      line.add(" one of {readings[0]}")
+      for choice in readings[1..] { line.add(pick<Str>(edit rng, [", ", ",\n  ", "\n  , "]) + choice) }
+
       for choice in readings {
         tests.push((" is {choice}", [choice]))
         tests.push((" is not {choice}", readings.filter(other => other != choice)))
