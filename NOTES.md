@@ -49,8 +49,9 @@
 - A rule that can never hold is refused at the start of the first condition that leaves no answer.
   Of several such rules, it's the first in the file, and only if the file has no other mistake.
 - A check that no rule uses is allowed, and is never asked for.
-- A line that begins with `and` or `because` is refused if the line just above it is blank or only a
-  comment. Anywhere else, such as before a check's `one of`, a statement may go on past those.
+- A line that begins with `and`, `because` or a comma is refused if the line just above it is blank
+  or only a comment. Anywhere else, such as before a check's `one of`, a statement may go on past
+  those.
 - An outcome can't be a rule's condition, and the outcome that `otherwise` names has no other rules.
 - A choice can't be a keyword, a command such as `why`, `unknown` or `unsure`.
 - A line of a rules file ends with LF or CR LF. Another kind of line break inside one, such as a

@@ -200,8 +200,8 @@ anything is asked, a file is refused, with the line and column, for:
 
 - an unknown name, a fact that no rule uses, or rules that go in a circle
 - a comparison that no answer could change
-- a line that begins with `and` or `because` just below a blank line or a line that's only a
-  comment. So to comment a rule out, put `#` on each of its lines.
+- a line that begins with `and`, `because` or a comma just below a blank line or a line that's only
+  a comment. So to comment a rule or a check out, put `#` on each of its lines.
 - a rule that can never hold, as no one answer meets all of its conditions on a check, or it needs
   both a fact and `not` that fact. Conflicts that run through other rules aren't looked for, so
   `strip if dead_board and powers_on` is accepted, though it can never hold.
@@ -334,11 +334,11 @@ conversation is also held with given answers, and carried on by the same command
 tries refusals, a second terminal, crashes and a failing disk.
 
 **Only tested** are also the rest of reading the rules file, such as refusing a line that's cut off
-from its rule, the loop that puts each step to the volunteer, dropping an unfinished line, the exit
-code, the list after "You couldn't tell", and the printed text. Besides examples, the tests generate
-rules files with choices, numbers, negations and equal times, and hold a generated conversation
-about each. Its prompts, verdicts, reasons, "Also found", "Not ruled out", `why`, `answers` and
-"Withdrawn:" are compared with a plain model that shares no code with the program
+from its rule or check, the loop that puts each step to the volunteer, dropping an unfinished line,
+the exit code, the list after "You couldn't tell", and the printed text. Besides examples, the tests
+generate rules files with choices, numbers, negations and equal times, and hold a generated
+conversation about each. Its prompts, verdicts, reasons, "Also found", "Not ruled out", `why`,
+`answers` and "Withdrawn:" are compared with a plain model that shares no code with the program
 (src/conversations.tests). Those files have at most six checks, so test/large.sh runs some very
 large ones. That the program never panics isn't proved.
 

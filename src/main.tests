@@ -90,6 +90,32 @@ test "a choice that's cut off from its check is refused" with scenarios {
   )
 }
 
+test "a choice may be commented out below a comma, and a pipe's last line needs no line break"
+    with scenarios {
+  rules = """
+    outcome strip "Strip it."
+    outcome reuse "Reuse it."
+    check screen 45s "How does the screen look?" one of good  # the usual
+      , marked,
+      # dim,
+      cracked
+    strip if screen is cracked
+    otherwise reuse
+    """
+  output = """
+    How does the screen look? (about 45s)
+    screen [good/marked/cracked/?]> cracked
+
+    Verdict: strip
+    Strip it.
+
+    Reasons:
+      strip holds.
+        Line 7 needs screen is cracked, and you answered cracked.
+    """
+  check_interview(rules, "cracked", 0, output)
+}
+
 test "a rule that can never hold is refused" with scenarios {
   either = """
     check screen 45s "How does the screen look?" one of good, marked, cracked, blank

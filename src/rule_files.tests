@@ -74,7 +74,9 @@ pub fn random_check(edit rng: random.Rng, name: Str) -> (Check, Text, List<Condi
       readings = some_of(edit rng, choice_names, 2)
       hint = "{readings.join("/")}/?"
       line.add(" one of {readings[0]}")
-      for choice in readings[1..] { line.add(pick<Str>(edit rng, [", ", ",\n  ", "\n  , "]) + choice) }
+      for choice in readings[1..] {
+        line.add(pick<Str>(edit rng, [", ", ",\n  ", "\n  , "]) + choice)
+      }
 
       for choice in readings {
         tests.push((" is {choice}", [choice]))

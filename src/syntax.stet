@@ -89,25 +89,35 @@ fn is_below_gap(input: Scanner) -> Bool {
   line.is_empty() or line.starts_with("#")
 }
 
-// Without this, commenting out a rule's first line would join the rest of it to the rule above.
+// Without this, commenting out a statement's first line would join the rest of it to the one above.
 fn refuse_cut_off_line(input: Scanner) {
   var ahead = copy input
   _ = ahead.skip_to_token()
   if not is_below_gap(ahead) { return }
   at = ahead.offset()
-  word = ahead.eat_word(word_bytes)
-  if word is "and" | "because" {
-    fail input.error_at(
-      at,
-      "a blank line or a comment cuts this `{word}` off from its rule: "
-        + "join it to the rule, or put # before it too",
-    )
+  (token, statement) = match ahead.eat_word(word_bytes) {
+    "and" => ("and", "rule")
+    "because" => ("because", "rule")
+    "" if ahead.eat(",") => (",", "check")
+    else => return
   }
+
+  fail input.error_at(
+    at,
+    "a blank line or a comment cuts this `{token}` off from its {statement}: "
+      + "join it to the {statement}, or put # before it too",
+  )
 }
 
 fn eat_continuation(edit input: Scanner, keyword: Str) -> Bool {
   refuse_cut_off_line(input)
   input.eat_keyword(keyword, word_bytes)
+}
+
+fn eat_comma(edit input: Scanner) -> Bool {
+  if input.skip_to_token() != ',' { return false }
+  refuse_cut_off_line(input)
+  input.eat(",")
 }
 
 fn parse_statement(edit input: Scanner) -> Statement {
@@ -211,7 +221,7 @@ fn parse_choices(edit input: Scanner) -> List<Text> {
     }
 
     choices.add(word.text)
-    if input.eat_token(",") { continue }
+    if eat_comma(edit input) { continue }
     if choices.size < 2 {
       fail input.error_at(word.at, "list two choices or more, with commas")
     }

@@ -45,6 +45,23 @@ test "only a gap just above an and or a because is refused" {
   expect mistake("a if b c\n\n  and d") == "1:8 expected the line to end here"
 }
 
+test "a comma can't follow a blank line or a comment, whatever is above that" {
+  check = `check b 1s "Q"`
+  above =
+    each<Text>("{check} one of x", "{check} one of x, y", "{check} one of x,", check, "a if b", "")
+  gap = each("", " \t", "\r", "# check c", "  # , w\r")
+  expect mistake("{above}\n{gap}\n\t ,z")
+    == "3:3 a blank line or a comment cuts this `,` off from its check: "
+      + "join it to the check, or put # before it too"
+}
+
+test "only a gap just above a comma is refused" {
+  expect only_check("check a 1s \"Q\"\n\n  one of w # A note.\n  , x,\n\n  y, z").scale
+    == :choices(["w", "x", "y", "z"])
+  expect mistake("check a 1s \"Q\" one of x\n\n  and y")
+    == "1:23 list two choices or more, with commas"
+}
+
 test "a name may start with a keyword" {
   expect parse("checked if notable and android\nones if is_old").size == 2
 }
