@@ -483,6 +483,17 @@ test "a run stops, and doesn't overwrite an answer that reached the record meanw
   })
 }
 
+test "a failing disk doesn't take another run's identical answer off the record" with scenarios {
+  with_rules(() => {
+    first = start_a17()
+    write_file("bench/a17.answers", "swollen no\nyear 2021\n")
+    main_host().edit_disk(disk => disk.failing_changes = [0])
+    first.type_text("2021\n")
+    expect first.wait_for_exit(1s) == 2 and first.stderr() == changed
+    expect read_file("bench/a17.answers") == "swollen no\nyear 2021\n"
+  })
+}
+
 test "a record that's written at any moment is kept, unless a save is under way and succeeds"
     with scenarios {
   operation = each(1..=120)

@@ -1,6 +1,6 @@
 #!/bin/sh
-# Runs $PROGRAM on a real terminal, where Ctrl-D hands over what's been typed of a line, or else ends
-# the input.
+# Runs $PROGRAM on a real terminal, where Ctrl-D hands over what's been typed of a line, or else
+# ends the input.
 set -eu
 
 if ! script --version 2> /dev/null | grep -q util-linux; then
