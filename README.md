@@ -347,3 +347,5 @@ generated answers.
 
 **Checked on every load** is that the checks are in order of time, and that the rules have no
 circle.
+
+REVIEWS.md has the other known limits, such as a folder that several accounts share.

@@ -1,5 +1,9 @@
 # Reviews
 
+Mended since: the first review's bug and its gaps 1 and 6, and the second review's gaps 1 and 3. Its
+gap 2 is mended for the example rules, and for any that put a safety rule under a first outcome of
+its own. The owner has decided that the other gaps stay as limits.
+
 ## 2027-01-07, of 7f0a440
 
 I found one bug, which takes someone touching the folder while a laptop is open. The commands below
