@@ -1,6 +1,6 @@
 # A starting point for a workshop's own rules.
 
-# If rules for two outcomes hold, the one that's higher here wins. So safety comes first, on its own.
+# If rules for two outcomes hold, the one that's higher here wins. So safety comes first.
 outcome isolate "Keep it unplugged, and put it in the fire-safe box."
 outcome strip   "Remove the drive for wiping, and put the rest on the parts shelf."
 outcome repair  "Write the fault on its label, and put it on the repair shelf."
