@@ -3,7 +3,7 @@ import server/scenarios {
   CommandResult, becomes_true, check_concurrent, main_host, power_loss, read_file, run_command,
   start_command, write_file,
 }
-import ./main
+import ./scenes { files, has_folder, with_rules }
 
 const rules: Str = """
   outcome strip "Put it on the parts shelf."
@@ -23,17 +23,8 @@ const rules: Str = """
 
   """
 
-fn with_rules(scene: fn()) {
-  scenarios.run(main.main, autostart: false, () => {
-    write_file("rules", rules)
-    scene()
-  })
-}
-
-fn files() -> Map<Text, List<u8>> { main_host().edit_disk(disk => copy disk.files) }
-
 test "without records, a run begins with the given answers, and saves nothing" with scenarios {
-  with_rules(() => {
+  with_rules(rules, () => {
     before = files()
     expect run_command(
       "rules --given Memory_GB=16 --given locked=N --given year=2021",
@@ -78,7 +69,7 @@ test "without records, a run begins with the given answers, and saves nothing" w
 }
 
 test "if the given answers are enough for an ending, nothing is asked" with scenarios {
-  with_rules(() => {
+  with_rules(rules, () => {
     expect run_command("rules --given screen=Good --given year=2012", input: "done\n")
       == CommandResult {
         exit_code: 0,
@@ -119,16 +110,16 @@ test "a mistake in --given is refused before anything is printed or the folder i
     ("--given year=2021 --given locked=no --given year=2020", "year=2020: year is given twice"),
   )
   place = each<Text>("", "--records bench --laptop c9 ")
-  with_rules(() => {
+  with_rules(rules, () => {
     expect run_command("rules {place}{options}", input: "no\n")
       == CommandResult { exit_code: 2, stderr: "triage: --given {message}\n" }
-    expect not main_host().edit_disk(disk => disk.is_folder("bench"))
+    expect not has_folder("bench")
   })
 }
 
 test "--given doesn't go with --check or --list" with scenarios {
   options = each<Text>("--check", "--records bench --list")
-  with_rules(() => {
+  with_rules(rules, () => {
     write_file("bench/c1.answers", "swollen no\n")
     refusal = run_command("rules {options} --given year=2021")
     expect refusal.exit_code == 2 and refusal.stdout == ""
@@ -144,7 +135,7 @@ fn batch(tag: Str) -> Text {
 }
 
 test "a batch is begun by one command, and its laptops are then like any others" with scenarios {
-  with_rules(() => {
+  with_rules(rules, () => {
     expect run_command(batch("c7"), input: "no\ndone\n") == CommandResult {
       exit_code: 3,
       stdout: """
@@ -255,7 +246,7 @@ test "a batch is begun by one command, and its laptops are then like any others"
 }
 
 test "given answers are saved in the order written, and spelled as typed ones are" with scenarios {
-  with_rules(() => {
+  with_rules(rules, () => {
     options = "--given Memory_GB=016 --given locked=N --given screen=Good"
     expect run_command("rules --records bench --laptop c1 {options}").exit_code == 3
     expect read_file("bench/c1.answers") == "memory_gb 16\nlocked no\nscreen good\n"
@@ -274,7 +265,7 @@ test "carrying on with the batch's command keeps what the volunteer did" with sc
   )
   stderr =
     unused.map(names => "triage: laptop c1 already has a record, so it isn't given {names}\n")
-  with_rules(() => {
+  with_rules(rules, () => {
     _ = run_command(batch("c1"), input: input)
     plain = run_command("rules --records bench --laptop c1")
     expect run_command(batch("c1")) == CommandResult { ..plain, stderr: stderr else "" }
@@ -283,7 +274,7 @@ test "carrying on with the batch's command keeps what the volunteer did" with sc
 }
 
 test "a given answer doesn't replace a line that's set aside" with scenarios {
-  with_rules(() => {
+  with_rules(rules, () => {
     write_file("bench/c1.answers", "year 1985\n")
     expect run_command(batch("c1")).stdout.contains("yet.\nSet aside:\n  year 1985\n")
     expect read_file("bench/c1.answers") == "year 1985\n"
@@ -301,7 +292,7 @@ test "a refused command leaves every file as it was" with scenarios {
     batch("bad"),
     batch("open"),
   )
-  with_rules(() => {
+  with_rules(rules, () => {
     write_file("bench/c1.answers", "swollen no\n")
     write_file("bench/bad.answers", "swollen\n")
     write_file("bench/.bad.lock", "")
@@ -316,20 +307,21 @@ test "a refused command leaves every file as it was" with scenarios {
 
 test "two runs that start one laptop together don't mix their given answers" with scenarios {
   with_rules(
+    rules,
     () => check_concurrent(
       batch("c1"),
       "rules --records bench --laptop c1 {each("--given locked=no --given year=2012", "")}",
       busy: ["already open"],
       first_input: "undo\n",
       second_input: "no\n",
-    )
+    ),
   )
 }
 
 test "if any one step of saving the given answers fails, nothing is printed or saved"
     with scenarios {
   passing = each(0..10)
-  with_rules(() => {
+  with_rules(rules, () => {
     write_file("bench/.c1.lock", "")
     main_host().edit_disk(disk => disk.failing_changes = [passing])
     run = run_command(batch("c1"))
@@ -346,7 +338,7 @@ test "if any one step of saving the given answers fails, nothing is printed or s
 
 test "whatever fails, a record has all the given answers or none, and all once they're seen"
     with scenarios {
-  with_rules(() => {
+  with_rules(rules, () => {
     output = simulate(() => run_command(batch("c1"))).stdout
     power_loss()
     record = read_file("bench/c1.answers")

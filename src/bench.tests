@@ -4,7 +4,7 @@ import server/scenarios {
   remove_file, run_command, start_command, write_file,
 }
 import sim
-import ./main
+import ./scenes { files, has_folder, with_rules }
 
 const rules: Str = """
   outcome strip "Put it on the parts shelf."
@@ -32,18 +32,10 @@ const new_rules: Str = """
 
   """
 
-fn with_rules(scene: fn()) {
-  scenarios.run(main.main, autostart: false, () => {
-    write_file("rules", rules)
-    write_file("new", new_rules)
-    scene()
-  })
-}
-
 fn list() -> CommandResult { run_command("rules --records bench --list") }
 
 test "a laptop is left, carried on with, and finished by a repairer" with scenarios {
-  with_rules(() => {
+  with_rules(rules, () => {
     expect run_command("rules --records bench --laptop A17", input: "can't tell\ndone\n")
       == CommandResult {
         exit_code: 3,
@@ -165,7 +157,8 @@ test "a laptop is left, carried on with, and finished by a repairer" with scenar
 }
 
 test "an answer that's set aside counts again under rules that allow it" with scenarios {
-  with_rules(() => {
+  with_rules(rules, () => {
+    write_file("new", new_rules)
     write_file("bench/b2.answers", "swollen no\nscreen marked\nyear 2016\n")
     expect run_command(
       "new --records bench --laptop b2",
@@ -258,13 +251,11 @@ test "an answer that's set aside counts again under rules that allow it" with sc
 
 test "a tag is 1 to 40 letters, digits, - or _, in lower case" with scenarios {
   tag = each<Text>("7", "-A_z", "X".repeat(40))
-  with_rules(() => {
+  with_rules(rules, () => {
     expect run_command("rules --records a/b --laptop={tag}", input: "yes\n").exit_code == 0
     expect read_file("a/b/{tag.lower_ascii()}.answers") == "swollen yes\n"
   })
 }
-
-fn has_folder() -> Bool { main_host().edit_disk(disk => disk.is_folder("bench")) }
 
 test "a wrong command line or rules file is refused before the folder is made" with scenarios {
   command = each<Text>(
@@ -285,12 +276,12 @@ test "a wrong command line or rules file is refused before the folder is made" w
     "rules --check --records bench --list",
     "gone --records bench --laptop a9",
   )
-  with_rules(() => {
+  with_rules(rules, () => {
     refusal = run_command(command, input: "no\n")
     expect refusal.exit_code == 2
       and refusal.stdout == ""
       and refusal.stderr.starts_with("triage: ")
-    expect not has_folder()
+    expect not has_folder("bench")
   })
 }
 
@@ -299,7 +290,7 @@ test "a record with a mistake is refused, and left untouched" with scenarios {
     ("swollen no\r\nyear\n", "2: expected a check's name and one word"),
     ("swollen no\nyear 2020\nswollen yes", "3: swollen is answered twice"),
   )
-  with_rules(() => {
+  with_rules(rules, () => {
     write_file("bench/a30.answers", record)
     expect run_command("rules --records bench --laptop a30", input: "undo\n")
       == CommandResult { exit_code: 2, stderr: "triage: bench/a30.answers:{message}\n" }
@@ -308,7 +299,7 @@ test "a record with a mistake is refused, and left untouched" with scenarios {
 }
 
 test "a run that changes no answer writes no record" with scenarios {
-  with_rules(() => {
+  with_rules(rules, () => {
     write_file("bench/a1.answers", "swollen   N\r\nhinges loose")
     for tag in ["a1", "a2"] {
       _ = run_command("rules --records bench --laptop {tag}", input: "why\nanswers\nmaybe\ndone\n")
@@ -321,11 +312,8 @@ test "a run that changes no answer writes no record" with scenarios {
 
 // --- The list
 
-fn files() -> Map<Text, List<u8>> { main_host().edit_disk(disk => copy disk.files) }
-
 test "the list groups the laptops, goes on past a bad record, and changes nothing" with scenarios {
-  with_rules(() => {
-    write_file("rules", rules.replace("otherwise reuse", "reuse if screen is good"))
+  with_rules(rules.replace("otherwise reuse", "reuse if screen is good"), () => {
     write_file("bench/a9.answers", "swollen yes\n")
     write_file("bench/a10.answers", "swollen no\nyear 2020\nscreen good\n")
     write_file("bench/a10-b.answers", "swollen ?\nyear 2012\n")
@@ -360,7 +348,7 @@ test "the list groups the laptops, goes on past a bad record, and changes nothin
 }
 
 test "the list skips empty records, and files with other names" with scenarios {
-  with_rules(() => {
+  with_rules(rules, () => {
     _ = run_command("rules --records bench --laptop a1", input: "no\nundo\n")
     names: List<Text> = ["A2.answers", ".answers", "a.3.answers", "a4", "a5.answers~", "a6.ANSWERS"]
     for name in names + ["{"x".repeat(41)}.answers"] { write_file("bench/{name}", "swollen yes\n") }
@@ -372,7 +360,7 @@ test "the list skips empty records, and files with other names" with scenarios {
 }
 
 test "a record that the disk won't give is unreadable, and isn't taken for empty" with scenarios {
-  with_rules(() => {
+  with_rules(rules, () => {
     for name in ["a1.answers", "a2.answers/inside", "a3.answers"] {
       write_file("bench/{name}", "swollen yes\n")
     }
@@ -391,10 +379,10 @@ test "a record that the disk won't give is unreadable, and isn't taken for empty
 }
 
 test "listing a missing folder is an error, and doesn't make it" with scenarios {
-  with_rules(() => {
+  with_rules(rules, () => {
     expect list()
       == CommandResult { exit_code: 2, stderr: "triage: \"bench\": no such file or folder\n" }
-    expect not has_folder()
+    expect not has_folder("bench")
   })
 }
 
@@ -409,7 +397,8 @@ fn start_a17() -> HostProcess {
 }
 
 test "a second run on an open laptop is refused at once, and others aren't held up" with scenarios {
-  with_rules(() => {
+  with_rules(rules, () => {
+    write_file("new", new_rules)
     first = start_a17()
     second = start_command("new --records ./bench/ --laptop A17", piped_input: "2012\n".bytes)
     expect second.wait_for_exit(10ms) == 2 and second.stdout() == ""
@@ -425,7 +414,7 @@ test "a second run on an open laptop is refused at once, and others aren't held 
 }
 
 test "a killed run leaves its answers, and nothing to clear" with scenarios {
-  with_rules(() => {
+  with_rules(rules, () => {
     first = start_a17()
     first.signal(:kill)
     _ = first.wait_for_exit(1s)
@@ -437,18 +426,19 @@ test "a killed run leaves its answers, and nothing to clear" with scenarios {
 test "two runs that start together lose no answer" with scenarios {
   other = each("a17", "a18")
   with_rules(
+    rules,
     () => check_concurrent(
       "rules --records bench --laptop a17",
       "rules --records bench --laptop {other}",
       busy: ["already open"],
       first_input: "no\n2020\n",
       second_input: "?\n",
-    )
+    ),
   )
 }
 
 test "the list sees a record before or after a save, and never in between" with scenarios {
-  with_rules(() => {
+  with_rules(rules, () => {
     write_file("bench/a17.answers", "swollen no\n")
     check_concurrent(
       "rules --records bench --laptop a17",
@@ -466,7 +456,7 @@ const changed: Str = "triage: laptop a17's record changed during this run, "
 test "a run stops, and doesn't overwrite an answer that reached the record meanwhile"
     with scenarios {
   is_second_terminal = each(false, true)
-  with_rules(() => {
+  with_rules(rules, () => {
     first = start_a17()
     if is_second_terminal {
       remove_file("bench/.a17.lock")
@@ -484,7 +474,7 @@ test "a run stops, and doesn't overwrite an answer that reached the record meanw
 }
 
 test "a failing disk doesn't take another run's identical answer off the record" with scenarios {
-  with_rules(() => {
+  with_rules(rules, () => {
     first = start_a17()
     write_file("bench/a17.answers", "swollen no\nyear 2021\n")
     main_host().edit_disk(disk => disk.failing_changes = [0])
@@ -498,7 +488,7 @@ test "a record that's written at any moment is kept, unless a save is under way 
     with scenarios {
   operation = each(1..=120)
   is_disk_failing = each(false, true)
-  with_rules(() => {
+  with_rules(rules, () => {
     write_file("bench/.a17.lock", "")
     (_, was_saving) = sim.pause_at_file_operation(
       operation,
@@ -534,7 +524,7 @@ test "if any one step of a save fails, there's no reply and the record is as it 
     ("swollen no\n", "undo", ""),
   )
   passing = each(0..8)
-  with_rules(() => {
+  with_rules(rules, () => {
     if before is some(text) { write_file("bench/a17.answers", text) }
     process = start_command("rules --records bench --laptop a17")
     expect becomes_true(1s, () => process.stdout().ends_with("]> "))
@@ -560,7 +550,7 @@ test "if the disk fails for good during a save, the error says what may have hap
     (0, "that wasn't saved", "swollen no\n"),
     (1, "that may or may not have been saved", "swollen no\nyear 2020\n"),
   )
-  with_rules(() => {
+  with_rules(rules, () => {
     process = start_a17()
     main_host().edit_disk(disk => disk.syncs_before_failure = passing)
     process.type_text("2020\n")
@@ -579,7 +569,7 @@ test "whatever fails, the record has each answer whose reply was seen" with scen
     ("undo year", "Took back", "swollen ?\n"),
   ]
   input = turns.map(turn => "{turn.0}\n").join("")
-  with_rules(() => {
+  with_rules(rules, () => {
     output =
       simulate(() => run_command("rules --records a/bench --laptop a17", input: input)).stdout
     power_loss()

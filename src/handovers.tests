@@ -5,9 +5,9 @@ import server/scenarios {
   CommandResult, becomes_true, read_file, remove_file, run_command, start_command, write_file,
 }
 import ./conversations { Turn, expected_prompt, listed_unknowns, random_move }
-import ./main
 import ./model { Rules, Sheet, record_lines }
 import ./rule_files { pick, random_file }
+import ./scenes { with_rules }
 
 fn open(input: Str, options: Str = "") -> CommandResult {
   run_command("rules --records bench --laptop a1{options}", input: input)
@@ -51,8 +51,7 @@ fn printed(turns: [Turn]) -> Text {
 test "stopping and carrying on is the same as never stopping" (seed: u32) with scenarios {
   talk = conversations.converse(seed, has_given: each(false, true))
   var rng = random.new(seed)
-  scenarios.run(main.main, autostart: false, () => {
-    write_file("rules", talk.file.text)
+  with_rules(talk.file.text, () => {
     var start = "{talk.first_listing}\n{talk.opening}{talk.first_prompt}"
     for turns in talk.turns.chunks(rng.between(1, 12)) {
       expect open(typed(turns), talk.options).stdout.trim_suffix("Stopped before a verdict.\n")
@@ -71,7 +70,7 @@ test "whichever rules are used, a line stays until it's replaced or taken back" 
 
   // The files draw on the same few names, so a check is often gone, or on another scale.
   files = List.filled_by(3, _ => random_file(edit rng))
-  scenarios.run(main.main, autostart: false, () => {
+  with_rules(files[0].text, () => {
     for _ in 0..8 {
       file = pick(edit rng, files)
       write_file("rules", file.text)
@@ -105,8 +104,7 @@ test "a run stops at its next save just when the record is no longer as it left 
   pause = rng.below(8)
   (earlier, later) = (talk.turns[..pause], talk.turns[pause..pause + 8])
   next_save = later.find_where(turn => turn.move is :answer | :change(_) | :undo(_))
-  scenarios.run(main.main, autostart: false, () => {
-    write_file("rules", talk.file.text)
+  with_rules(talk.file.text, () => {
     process = start_command("rules --records bench --laptop a1{talk.options}")
     process.type_text(typed(earlier))
     so_far = "Laptop a1\n{talk.first_listing}\n{talk.opening}{talk.first_prompt}{printed(earlier)}"
@@ -173,8 +171,7 @@ test "an unfinished last line counts for nothing on a terminal, and as a line in
 
   part = if rng.chance(0.5) { line[..] } else { line.first_bytes(rng.between(0, line.size)) }
   has_piped_output = rng.chance(0.5)
-  scenarios.run(main.main, autostart: false, () => {
-    write_file("rules", talk.file.text)
+  with_rules(talk.file.text, () => {
     expect type_and_leave("{lines}{part}", talk.options, has_piped_output)
       == type_and_leave(lines, talk.options, has_piped_output)
 

@@ -1,6 +1,7 @@
 import random
 import ./model
 import ./rule_files { pick, random_check, random_condition, random_file }
+import ./samples { example }
 
 const declarations: Str = """
   outcome strip "Strip it."
@@ -131,8 +132,6 @@ test "a rule is refused just when its conditions can't all be met" (seed: u32) {
     }
   }
 }
-
-const example: [u8] = embed "../examples/laptops.rules"
 
 test "a damaged file is loaded, or refused with a place in it" (position: u16, new_byte: u8?) {
   var bytes = copy example

@@ -3,25 +3,18 @@ import random
 import server/scenarios { CommandResult, becomes_true, run_command, start_command, write_file }
 import ./conversations
 import ./model { Sheet }
-
-const example: [u8] = embed "../examples/laptops.rules"
-
-fn with_example(scene: fn()) {
-  scenarios.run(main, autostart: false, () => {
-    write_file("rules", example)
-    scene()
-  })
-}
+import ./samples { example }
+import ./scenes { with_rules }
 
 test "the example rules have no mistakes" with scenarios {
-  with_example(() => {
+  with_rules(example, () => {
     expect run_command("rules --check")
       == CommandResult { stdout: "No mistakes found in 4 outcomes, 21 rules and 12 checks.\n" }
   })
 }
 
 test "rules that can't be read or have a mistake exit with 2" with scenarios {
-  with_example(() => {
+  with_rules(example, () => {
     write_file("bad", "outcome strip \"Strip it.\"\nstrip if wet\n")
     expect run_command("bad") == CommandResult {
       exit_code: 2,
@@ -36,8 +29,7 @@ test "rules that can't be read or have a mistake exit with 2" with scenarios {
 
 // Checks that the rules are refused before anything is asked, with and without --check.
 fn check_refused(rules: Str, message: Str) {
-  scenarios.run(main, autostart: false, () => {
-    write_file("rules", rules)
+  with_rules(rules, () => {
     for command in ["rules", "rules --check"] {
       expect run_command(command)
         == CommandResult { exit_code: 2, stderr: "triage: rules:{message}\n" }
@@ -143,8 +135,7 @@ test "a rule that can never hold is refused" with scenarios {
 // Checks all that's printed after the opening line, and the exit code.
 fn check_interview(rules: Str, input: Str, exit_code: u8, output: Str) {
   opening = "Type ? if you can't tell, why to see why a check matters, or help for more."
-  scenarios.run(main, autostart: false, () => {
-    write_file("rules", rules)
+  with_rules(rules, () => {
     expect run_command("rules", input: input)
       == CommandResult { exit_code, stdout: "{opening}\n\n{output}\n\n[done]> \n" }
   })
@@ -403,13 +394,6 @@ const hazards: Str = """
   otherwise reuse because "Nothing is wrong."
   """
 
-fn with_hazards(scene: fn()) {
-  scenarios.run(main, autostart: false, () => {
-    write_file("rules", hazards)
-    scene()
-  })
-}
-
 test "the notes of facts and outcomes that hold are listed in the order of the file"
     with scenarios {
   output = """
@@ -441,7 +425,7 @@ test "the notes of facts and outcomes that hold are listed in the order of the f
     [done]> done
 
     """
-  with_hazards(() => {
+  with_rules(hazards, () => {
     expect run_command(
       "rules --given glass=yes --given swollen=yes --given loose=yes --given year=2012",
       input: "done\n",
@@ -508,7 +492,7 @@ test "what's also found comes before what's not ruled out, and follows a change"
     Stopped before a verdict.
 
     """
-  with_hazards(() => {
+  with_rules(hazards, () => {
     expect run_command("rules", input: "?\nyes\n2012\nchange year 2021\nundo glass\n")
       == CommandResult { exit_code: 3, stdout: output }
   })
@@ -558,7 +542,7 @@ test "a laptop that's opened at its ending shows what's also found" with scenari
     [done]> done
 
     """
-  with_hazards(() => {
+  with_rules(hazards, () => {
     write_file("bench/d4.answers", "glass yes\nwet yes\nyear 2012\n")
     expect run_command("rules --records bench --laptop d4", input: "change wet no\ndone\n")
       == CommandResult { exit_code: 0, stdout: output }
@@ -566,7 +550,7 @@ test "a laptop that's opened at its ending shows what's also found" with scenari
 }
 
 test "the exit code says how the interview ended" with scenarios {
-  with_example(() => {
+  with_rules(example, () => {
     expect run_command("rules", input: "yes\n").exit_code == 0
     expect run_command("rules", input: "?\n").exit_code == 1
     expect run_command("rules", input: "no\nsound\nno\n?\nyes\ngood\nno\n").exit_code == 1
@@ -577,7 +561,7 @@ test "the exit code says how the interview ended" with scenarios {
 }
 
 test "an old batch's laptop is still asked about its battery" with scenarios {
-  with_example(() => {
+  with_rules(example, () => {
     unanswered = run_command("rules --given year=2010")
     expect unanswered.exit_code == 3 and unanswered.stdout.contains("\nswollen [yes/no/?]> ")
     expect run_command("rules --given year=2010", input: "no\n").stdout
@@ -594,7 +578,7 @@ test "an old batch's laptop is still asked about its battery" with scenarios {
 }
 
 test "a doubt about the battery goes straight to a repairer, and the list says so" with scenarios {
-  with_example(() => {
+  with_rules(example, () => {
     doubted = run_command("rules --records bench --laptop a", input: "?\nsound\nno\n2012\n")
     write_file("bench/b.answers", "swollen ?\ncasing sound\nliquid no\nyear 2012\n")
     expect run_command("rules --records bench --list").stdout
@@ -648,7 +632,7 @@ test "with the example rules, no laptop is shelved until its battery is said not
 }
 
 test "a repairer is told of an unknown check that only a lower outcome needs" with scenarios {
-  with_example(() => {
+  with_rules(example, () => {
     // If it turns out to power on, the casing can still decide between repair and reuse.
     output = run_command("rules", input: "no\n?\nyes\n2021\n?\n").stdout
     expect output.contains(
@@ -658,7 +642,7 @@ test "a repairer is told of an unknown check that only a lower outcome needs" wi
 }
 
 test "a 2017 laptop with a blank screen is stripped at once" with scenarios {
-  with_example(() => {
+  with_rules(example, () => {
     output = run_command("rules", input: "no\nsound\nno\n2017\nyes\nblank\n").stdout
     expect output.contains("]> blank\n\nVerdict: strip\n")
   })
@@ -667,21 +651,21 @@ test "a 2017 laptop with a blank screen is stripped at once" with scenarios {
 test "a newer laptop with a blank screen is repaired only if a monitor shows a picture"
     with scenarios {
   (monitor, verdict) = each(("yes", "repair"), ("no", "strip"))
-  with_example(() => {
+  with_rules(example, () => {
     output = run_command("rules", input: "no\nsound\nno\n2021\nyes\nblank\nno\n{monitor}\n").stdout
     expect output.contains("monitor [yes/no/?]> {monitor}\n\nVerdict: {verdict}\n")
   })
 }
 
 test "piped answers are echoed, without what a terminal would act on" with scenarios {
-  with_example(() => {
+  with_rules(example, () => {
     output = run_command("rules", input: concat(["\u{1b}[2J", [0xff], "\r\nyes\r\n"])).stdout
     expect output.contains("]> \u{fffd}[2J\u{fffd}\nThe answer") and output.contains("]> yes\n")
   })
 }
 
 test "on a terminal, each question shows before its answer is typed" with scenarios {
-  with_example(() => {
+  with_rules(example, () => {
     process = start_command("rules", has_terminal: true)
     expect becomes_true(1s, () => process.terminal_output().ends_with("swollen [yes/no/?]> "))
     process.type_text("yes\n")
@@ -712,8 +696,7 @@ test "main prints each prompt and reply of a generated conversation" (seed: u32)
   is_early = rules.next_check(sheet) is not none
   exit_code = if is_early { 3 } else if rules.verdict(sheet) is none { 1 } else { 0 }
   expected.add(if is_early { "\nStopped before a verdict.\n" } else { "\n" })
-  scenarios.run(main, autostart: false, () => {
-    write_file("rules", talk.file.text)
+  with_rules(talk.file.text, () => {
     expect run_command("rules{talk.options}", input: input)
       == CommandResult { exit_code, stdout: expected }
   })

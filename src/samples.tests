@@ -1,7 +1,9 @@
-// Small generated rulebooks and answers, for the tests of several modules.
+// The example rules, and small generated rulebooks and answers, for the tests of several modules.
 import random
 import ./reasoning { Answer, Answers }
 import ./rulebook { Check, Condition, Fact, Outcome, Rule, Rulebook, Test }
+
+pub const example: [u8] = embed "../examples/laptops.rules"
 
 pub const check_count = 5
 
