@@ -21,6 +21,17 @@ pub data Turn {
   opening: Text,  // How an interview with these answers would begin.
 }
 
+// What a piped run prints of the typed line. A control character isn't echoed.
+pub fn Turn.echo(self) -> Text { "{@line.replace("\t", "\u{fffd}")}\n" }
+
+// The input that takes these turns.
+pub fn typed(turns: [Turn]) -> Text { turns.map(turn => "{turn.line}\n").join("") }
+
+// What a piped run prints during these turns.
+pub fn printed(turns: [Turn]) -> Text {
+  turns.map(turn => "{turn.echo()}{turn.reply}{turn.prompt}").join("")
+}
+
 pub data Conversation {
   file: RulesFile,
   options: Text,  // The command line's --given options, each after a space.
@@ -31,7 +42,9 @@ pub data Conversation {
   turns: List<Turn>,
 }
 
-pub fn converse(seed: u32, has_given: Bool = false) -> Conversation {
+// A test that calls this runs twice for each seed: without given answers, and with them.
+pub fn converse(seed: u32) -> Conversation {
+  has_given = each(false, true)
   var rng = random.new(seed), sheet = Sheet(), turns = List<Turn>()
   file = random_file(edit rng)
   pairs = if has_given { random_given(edit rng, file.meaning, edit sheet) } else { [] }
@@ -83,16 +96,16 @@ fn random_given(edit rng: random.Rng, rules: Rules, edit sheet: Sheet) -> List<T
 pub fn random_move(edit rng: random.Rng, rules: Rules, edit sheet: Sheet) -> (Move, Text) {
   asked = rules.next_check(sheet)
   if asked is some(check) and rng.chance(0.6) {
-    (answer, typed) = random_answer(edit rng, check)
+    (answer, words) = random_answer(edit rng, check)
     sheet[check.name] = answer
-    return (:answer, typed)
+    return (:answer, words)
   }
 
   check = pick(edit rng, rules.checks)
   match rng.below(10) {
     0..=3 => {
-      (answer, typed) = random_answer(edit rng, check)
-      line = "change {check.name} {typed}"
+      (answer, words) = random_answer(edit rng, check)
+      line = "change {check.name} {words}"
       if not sheet.has(check.name) or sheet[check.name] == answer { return (:refused, line) }
       sheet.retain((name, _) => name != check.name)
       sheet[check.name] = answer
@@ -145,7 +158,7 @@ fn Turn.step(self) -> Str? {
 }
 
 test "the questions and the verdict are the ones that the file's text calls for" (seed: u32) {
-  talk = converse(seed, has_given: each(false, true))
+  talk = converse(seed)
   rules = talk.file.meaning
   expect talk.opening.contains("\n\n{expected_step(rules, talk.given)}")
   expect talk.first_prompt == expected_prompt(rules, talk.given)
@@ -186,13 +199,13 @@ fn ground_line(rules: Rules, sheet: Sheet, rule: Rule, condition: Condition) -> 
 }
 
 // Checks one fact's heading and the lines under it, and returns the conditions that they cite.
-fn check_reason(rules: Rules, sheet: Sheet, fact: Str, printed: [Str]) -> List<Condition> {
+fn check_reason(rules: Rules, sheet: Sheet, fact: Str, lines: [Str]) -> List<Condition> {
   truth = rules.fact_truth(sheet, fact)
   var cited = List<Condition>(), expected: List<Text> = ["  {fact} {status(truth)}."]
   if truth == :yes {
     // Any rule that holds will do, with its own note and all of its conditions.
     holding = rules.rules_for(fact).filter(rule => rules.rule_truth(sheet, rule) == :yes)
-    rule = holding.first_where(each => printed.any(line => line.contains("Line {each.line} ")))
+    rule = holding.first_where(each => lines.any(line => line.contains("Line {each.line} ")))
       else holding[0]
     if rule.conditions.is_empty() { expected[0] = "  {fact} holds, as no other outcome does." }
     if rule.note is some(note) { expected[0].add(" {note}") }
@@ -204,7 +217,7 @@ fn check_reason(rules: Rules, sheet: Sheet, fact: Str, printed: [Str]) -> List<C
       rule_truth = rules.rule_truth(sheet, rule)
       var causes = rule.conditions.filter(each => rules.condition_truth(sheet, each) == rule_truth)
       if rule_truth == :no {
-        at = causes.find_where(each => printed.has(ground_line(rules, sheet, rule, each))) else 0
+        at = causes.find_where(each => lines.has(ground_line(rules, sheet, rule, each))) else 0
         causes = [copy causes[at]]
       }
 
@@ -213,7 +226,7 @@ fn check_reason(rules: Rules, sheet: Sheet, fact: Str, printed: [Str]) -> List<C
     }
   }
 
-  expect printed.join("\n") == expected.join("\n")
+  expect lines.join("\n") == expected.join("\n")
   cited
 }
 
@@ -274,7 +287,7 @@ fn not_ruled_out(rules: Rules, sheet: Sheet) -> Text {
 }
 
 test "the reasons that are printed are true, and are enough for the verdict" (seed: u32) {
-  talk = converse(seed, has_given: each(false, true))
+  talk = converse(seed)
   rules = talk.file.meaning
   for turn in talk.turns {
     ending = turn.step() else continue
@@ -309,7 +322,7 @@ fn unknowns_behind(rules: Rules, sheet: Sheet, fact: Str) -> List<Text> {
 }
 
 test "with no verdict, it truly says what's still possible and what's in the way" (seed: u32) {
-  talk = converse(seed, has_given: each(false, true))
+  talk = converse(seed)
   rules = talk.file.meaning
   for turn in talk.turns {
     sheet = turn.after
@@ -348,7 +361,7 @@ test "with no verdict, it truly says what's still possible and what's in the way
 }
 
 test "a repairer who makes the listed and unasked checks can finish the job" (seed: u32) {
-  talk = converse(seed, has_given: each(false, true))
+  talk = converse(seed)
   rules = talk.file.meaning
   var rng = random.new(seed)
   for turn in talk.turns {
@@ -373,7 +386,7 @@ test "a repairer who makes the listed and unasked checks can finish the job" (se
 test "an ending shows each note that making the unknown checks could settle, and none that has failed" (
   seed: u32,
 ) {
-  talk = converse(seed, has_given: each(false, true))
+  talk = converse(seed)
   rules = talk.file.meaning
   var rng = random.new(seed)
   for turn in talk.turns {
@@ -400,7 +413,7 @@ test "an ending shows each note that making the unknown checks could settle, and
 }
 
 test "an ending shows the note of each rule whose conditions the answers meet, once" (seed: u32) {
-  talk = converse(seed, has_given: each(false, true))
+  talk = converse(seed)
   rules = talk.file.meaning
   for turn in talk.turns {
     if rules.next_check(turn.after) is not none { continue }
@@ -430,14 +443,14 @@ fn conclusions(rules: Rules, sheet: Sheet) -> List<Text> {
 
 // Checks that these lines are the title and then the items in any order, or nothing if there's
 // none.
-fn check_section(printed: [Str], title: Str, items: [Text]) {
-  expect printed.first() == if items.is_empty() { none } else { title }
-  listed = printed.last_items(max(printed.size - 1, 0)).map(line => "{line}")
+fn check_section(lines: [Str], title: Str, items: [Text]) {
+  expect lines.first() == if items.is_empty() { none } else { title }
+  listed = lines.last_items(max(lines.size - 1, 0)).map(line => "{line}")
   expect listed.sorted() == items.map(item => "  {item}").sorted()
 }
 
 test "a change or an undo lists just the conclusions that no longer follow" (seed: u32) {
-  talk = converse(seed, has_given: each(false, true))
+  talk = converse(seed)
   rules = talk.file.meaning
   for turn in talk.turns {
     done = match turn.move {
@@ -462,7 +475,7 @@ test "a change or an undo lists just the conclusions that no longer follow" (see
 }
 
 test "after every line, answers lists the model's answers and what follows" (seed: u32) {
-  talk = converse(seed, has_given: each(false, true))
+  talk = converse(seed)
   rules = talk.file.meaning
   listings = talk.turns.map(turn => (copy turn.after, copy turn.listing))
   for (sheet, listing) in [(copy talk.given, copy talk.first_listing)] + listings {
@@ -525,7 +538,7 @@ fn explanations(rules: Rules, sheet: Sheet, check: Check) -> List<Text> {
 }
 
 test "why prints a chain of undecided rules from a verdict that's within reach" (seed: u32) {
-  talk = converse(seed, has_given: each(false, true))
+  talk = converse(seed)
   rules = talk.file.meaning
   for turn in talk.turns {
     if turn.move != :why { continue }

@@ -4,7 +4,7 @@ import random
 import server/scenarios {
   CommandResult, becomes_true, read_file, remove_file, run_command, start_command, write_file,
 }
-import ./conversations { Turn, expected_prompt, listed_unknowns, random_move }
+import ./conversations { expected_prompt, listed_unknowns, printed, random_move, typed }
 import ./model { Rules, Sheet, record_lines }
 import ./rule_files { pick, random_file }
 import ./scenes { with_rules }
@@ -40,16 +40,8 @@ fn check_standing(rules: Rules, record: Sheet) {
   expect (read_file("bench/a1.answers") else "") == record_lines(record).join("")
 }
 
-fn typed(turns: [Turn]) -> Text { turns.map(turn => "{turn.line}\n").join("") }
-
-fn echo(turn: Turn) -> Text { "{turn.line.replace("\t", "\u{fffd}")}\n" }
-
-fn printed(turns: [Turn]) -> Text {
-  turns.map(turn => "{echo(turn)}{turn.reply}{turn.prompt}").join("")
-}
-
 test "stopping and carrying on is the same as never stopping" (seed: u32) with scenarios {
-  talk = conversations.converse(seed, has_given: each(false, true))
+  talk = conversations.converse(seed)
   var rng = random.new(seed)
   with_rules(talk.file.text, () => {
     var start = "{talk.first_listing}\n{talk.opening}{talk.first_prompt}"
@@ -99,7 +91,7 @@ test "whichever rules are used, a line stays until it's replaced or taken back" 
 
 test "a run stops at its next save just when the record is no longer as it left it" (seed: u32)
     with scenarios {
-  talk = conversations.converse(seed, has_given: each(false, true))
+  talk = conversations.converse(seed)
   var rng = random.new(seed)
   pause = rng.below(8)
   (earlier, later) = (talk.turns[..pause], talk.turns[pause..pause + 8])
@@ -134,7 +126,7 @@ test "a run stops at its next save just when the record is no longer as it left 
     }
 
     if put != left and next_save is some(at) {
-      expect process.stdout() == "{so_far}{printed(later[..at])}{echo(later[at])}"
+      expect process.stdout() == "{so_far}{printed(later[..at])}{later[at].echo()}"
       expect exit_code == 2 and process.stderr().contains("laptop a1's record changed")
     } else {
       expect process.stdout().starts_with("{so_far}{printed(later)}\n") and process.stderr() == ""
@@ -159,7 +151,7 @@ fn type_and_leave(keys: Str, options: Str, has_piped_output: Bool) -> (Int?, Tex
 
 test "an unfinished last line counts for nothing on a terminal, and as a line in a pipe" (seed: u32)
     with scenarios {
-  talk = conversations.converse(seed, has_given: each(false, true))
+  talk = conversations.converse(seed)
   var rng = random.new(seed)
   at = rng.below(8)
   lines = typed(talk.turns[..at])

@@ -1,8 +1,7 @@
 // These tests run the real main on a simulated machine.
 import random
 import server/scenarios { CommandResult, becomes_true, run_command, start_command, write_file }
-import ./conversations
-import ./model { Sheet }
+import ./conversations { printed, typed }
 import ./samples { example }
 import ./scenes { with_rules }
 
@@ -676,15 +675,10 @@ test "on a terminal, each question shows before its answer is typed" with scenar
 }
 
 test "main prints each prompt and reply of a generated conversation" (seed: u32) with scenarios {
-  talk = conversations.converse(seed, has_given: each(false, true))
+  talk = conversations.converse(seed)
   heading = if talk.given.is_empty() { "" } else { "{talk.first_listing}\n" }
-  var input = "", expected = "{heading}{talk.opening}{talk.first_prompt}", sheet = Sheet()
-  for turn in talk.turns {
-    input.add("{turn.line}\n")
-    echo = turn.line.replace("\t", "\u{fffd}")  // A control character isn't echoed.
-    expected.add("{echo}\n{turn.reply}{turn.prompt}")
-    sheet = turn.after
-  }
+  var input = typed(talk.turns)
+  var expected = "{heading}{talk.opening}{talk.first_prompt}{printed(talk.turns)}"
 
   // The volunteer leaves by done, or the input just ends.
   if seed % 2 == 0 {
@@ -693,6 +687,7 @@ test "main prints each prompt and reply of a generated conversation" (seed: u32)
   }
 
   rules = talk.file.meaning
+  sheet = talk.turns[talk.turns.size - 1].after
   is_early = rules.next_check(sheet) is not none
   exit_code = if is_early { 3 } else if rules.verdict(sheet) is none { 1 } else { 0 }
   expected.add(if is_early { "\nStopped before a verdict.\n" } else { "\n" })
