@@ -3,171 +3,13 @@ import random
 import server/scenarios { CommandResult, becomes_true, run_command, start_command, write_file }
 import ./conversations { printed, typed }
 import ./samples { example }
-import ./scenes { with_rules }
+import ./scenes { check_interview, two_outcomes, with_rules }
 
 test "the example rules have no mistakes" with scenarios {
   with_rules(example, () => {
     expect run_command("rules --check")
       == CommandResult { stdout: "No mistakes found in 4 outcomes, 21 rules and 12 checks.\n" }
   })
-}
-
-test "rules that can't be read or have a mistake exit with 2" with scenarios {
-  with_rules(example, () => {
-    write_file("bad", "outcome strip \"Strip it.\"\nstrip if wet\n")
-    expect run_command("bad") == CommandResult {
-      exit_code: 2,
-      stderr: "triage: bad:2:10: wet isn't a check, and no rule concludes it\n",
-    }
-
-    expect run_command("gone")
-      == CommandResult { exit_code: 2, stderr: "triage: \"gone\": no such file or folder\n" }
-    expect run_command("").exit_code == 2
-  })
-}
-
-// Checks that the rules are refused before anything is asked, with and without --check.
-fn check_refused(rules: Str, message: Str) {
-  with_rules(rules, () => {
-    for command in ["rules", "rules --check"] {
-      expect run_command(command)
-        == CommandResult { exit_code: 2, stderr: "triage: rules:{message}\n" }
-    }
-  })
-}
-
-const two_outcomes: Str = """
-  outcome strip "Put it on the parts shelf."
-  outcome reuse "Put it in the queue for wiping."
-
-  """
-
-test "a line that's cut off from its rule is refused" with scenarios {
-  advice = "off from its rule: join it to the rule, or put # before it too"
-  commented = """
-    check swollen 5s "Is the battery swollen?"
-    check locked 1m "Is it locked?"
-    strip if swollen
-    # strip if not swollen
-      and locked
-    otherwise reuse
-    """
-  parted = """
-    check swollen 5s "Is the battery swollen?"
-    strip if swollen
-
-      because "It's too old."
-    otherwise reuse
-    """
-  (rules, message) = each(
-    (commented, "7:3: a blank line or a comment cuts this `and` {advice}"),
-    (parted, "6:3: a blank line or a comment cuts this `because` {advice}"),
-  )
-  check_refused(two_outcomes + rules, message)
-}
-
-test "a choice that's cut off from its check is refused" with scenarios {
-  gap = each(`# check casing 10s "What state is the case in?" one of sound`, "")
-  rules = """
-    check screen 45s "How does the screen look?" one of good, cracked
-    {gap}
-      , broken
-    strip if screen is cracked
-    otherwise reuse
-    """
-  check_refused(
-    two_outcomes + rules,
-    "5:3: a blank line or a comment cuts this `,` off from its check: join it to the check, or put # before it too",
-  )
-}
-
-test "a choice may be commented out below a comma, and a pipe's last line needs no line break"
-    with scenarios {
-  rules = """
-    outcome strip "Strip it."
-    outcome reuse "Reuse it."
-    check screen 45s "How does the screen look?" one of good  # the usual
-      , marked,
-      # dim,
-      cracked
-    strip if screen is cracked
-    otherwise reuse
-    """
-  output = """
-    How does the screen look? (about 45s)
-    screen [good/marked/cracked/?]> cracked
-
-    Verdict: strip
-    Strip it.
-
-    Reasons:
-      strip holds.
-        Line 7 needs screen is cracked, and you answered cracked.
-    """
-  check_interview(rules, "cracked", 0, output)
-}
-
-test "a rule that can never hold is refused" with scenarios {
-  either = """
-    check screen 45s "How does the screen look?" one of good, marked, cracked, blank
-    strip if screen is cracked and screen is blank
-    """
-  checks = """
-    check swollen 5s "Is the battery swollen?"
-    check year 20s "What year was it made?" from 1990 to 2100
-
-    """
-  (rules, place) = each(
-    (copy either, "4:32: `screen is blank`"),
-    (
-      "{checks}strip if year > 2014\n  and year < 2016\n  and year is not 2015\n  and swollen",
-      "7:7: `year is not 2015`",
-    ),
-    ("{checks}old if year < 2015\nstrip if old and swollen and not old", "6:30: `not old`"),
-  )
-  check_refused(
-    "{two_outcomes}{rules}\notherwise reuse\n",
-    "{place} can't be met along with the conditions before it: \"or\" takes a second rule for strip",
-  )
-}
-
-// Checks all that's printed after the opening line, and the exit code.
-fn check_interview(rules: Str, input: Str, exit_code: u8, output: Str) {
-  opening = "Type ? if you can't tell, why to see why a check matters, or help for more."
-  with_rules(rules, () => {
-    expect run_command("rules", input: input)
-      == CommandResult { exit_code, stdout: "{opening}\n\n{output}\n\n[done]> \n" }
-  })
-}
-
-test "a rule that just one answer meets is allowed" with scenarios {
-  rules = """
-    check year 20s "What year was it made?" from 1990 to 2100
-    check screen 45s "How does the screen look?" one of good, marked, cracked, blank
-    strip if year > 2014   # Exactly one year meets both.
-      and year < 2016
-      and screen is not good and screen is not marked   # So it's cracked or blank.
-      because "That model has no spare screens."
-    otherwise reuse
-    """
-  output = """
-    What year was it made? (about 20s)
-    year [1990 to 2100, or ?]> 2015
-
-    How does the screen look? (about 45s)
-    screen [good/marked/cracked/blank/?]> blank
-
-    Verdict: strip
-    Put it on the parts shelf.
-
-    Reasons:
-      strip holds. That model has no spare screens.
-        Line 5 needs year > 2014, and you answered 2015.
-        Line 5 needs year < 2016, and you answered 2015.
-        Line 5 needs screen is not good, and you answered blank.
-        Line 5 needs screen is not marked, and you answered blank.
-    """
-  check_interview(two_outcomes + rules, "2015\nblank\n", 0, output)
 }
 
 test "a verdict keeps a warning that hangs on a can't tell, until it's settled" with scenarios {

@@ -1,5 +1,5 @@
 // Sets the scene for the tests that run the real main on a simulated machine.
-import server/scenarios { main_host, write_file }
+import server/scenarios { CommandResult, main_host, run_command, write_file }
 import ./main
 
 // Plays the scene on a new machine, which has these rules in a file called `rules`.
@@ -14,3 +14,19 @@ pub fn with_rules(rules: [u8], scene: fn()) {
 pub fn files() -> Map<Text, List<u8>> { main_host().edit_disk(disk => copy disk.files) }
 
 pub fn has_folder(path: Str) -> Bool { main_host().edit_disk(disk => disk.is_folder(path)) }
+
+// Checks all that's printed after the opening line, and the exit code.
+pub fn check_interview(rules: Str, input: Str, exit_code: u8, output: Str) {
+  opening = "Type ? if you can't tell, why to see why a check matters, or help for more."
+  with_rules(rules, () => {
+    expect run_command("rules", input: input)
+      == CommandResult { exit_code, stdout: "{opening}\n\n{output}\n\n[done]> \n" }
+  })
+}
+
+// The first two lines of several tests' rules.
+pub const two_outcomes: Str = """
+  outcome strip "Put it on the parts shelf."
+  outcome reuse "Put it in the queue for wiping."
+
+  """
