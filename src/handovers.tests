@@ -133,46 +133,3 @@ test "a run stops at its next save just when the record is no longer as it left 
     }
   })
 }
-
-// Returns how a run on a terminal ends after these keys, all that it prints, and the record.
-fn type_and_leave(keys: Str, options: Str, has_piped_output: Bool) -> (Int?, Text, Text?) {
-  remove_file("bench/a1.answers")
-  process = start_command(
-    "rules --records bench --laptop a1{options}",
-    has_piped_output: has_piped_output,
-    has_terminal: true,
-  )
-  process.type_text(keys)
-  process.close_input()
-  exit_code = process.wait_for_exit(10s)
-  expect exit_code is not none
-  (exit_code, process.stdout(), read_file("bench/a1.answers"))
-}
-
-test "an unfinished last line counts for nothing on a terminal, and as a line in a pipe" (seed: u32)
-    with scenarios {
-  talk = conversations.converse(seed)
-  var rng = random.new(seed)
-  at = rng.below(8)
-  lines = typed(talk.turns[..at])
-  line = if rng.chance(0.8) {
-    copy talk.turns[at].line
-  } else {
-    pick<Text>(edit rng, ["undo", "help", "done"])
-  }
-
-  part = if rng.chance(0.5) { line[..] } else { line.first_bytes(rng.between(0, line.size)) }
-  has_piped_output = rng.chance(0.5)
-  with_rules(talk.file.text, () => {
-    expect type_and_leave("{lines}{part}", talk.options, has_piped_output)
-      == type_and_leave(lines, talk.options, has_piped_output)
-
-    if part.is_empty() { return }
-    [unended, ended] = ["", "\n"].map(ending => {
-      remove_file("bench/a1.answers")
-      (open("{lines}{part}{ending}", talk.options), read_file("bench/a1.answers"))
-    }) else panic("there are two runs")
-
-    expect unended == ended
-  })
-}

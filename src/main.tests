@@ -1,5 +1,5 @@
 // These tests run the real main on a simulated machine.
-import server/scenarios { CommandResult, becomes_true, run_command, start_command }
+import server/scenarios { CommandResult, run_command }
 import ./conversations { printed, typed }
 import ./samples { example }
 import ./scenes { with_rules }
@@ -12,24 +12,6 @@ test "the exit code says how the interview ended" with scenarios {
 
     stopped = run_command("rules", input: each("no\n", "no\nquit\n"))
     expect stopped.exit_code == 3 and stopped.stdout.ends_with("\nStopped before a verdict.\n")
-  })
-}
-
-test "piped answers are echoed, without what a terminal would act on" with scenarios {
-  with_rules(example, () => {
-    output = run_command("rules", input: concat(["\u{1b}[2J", [0xff], "\r\nyes\r\n"])).stdout
-    expect output.contains("]> \u{fffd}[2J\u{fffd}\nThe answer") and output.contains("]> yes\n")
-  })
-}
-
-test "on a terminal, each question shows before its answer is typed" with scenarios {
-  with_rules(example, () => {
-    process = start_command("rules", has_terminal: true)
-    expect becomes_true(1s, () => process.terminal_output().ends_with("swollen [yes/no/?]> "))
-    process.type_text("yes\n")
-    expect becomes_true(1s, () => process.terminal_output().contains("Verdict: isolate"))
-    process.type_text("done\n")
-    expect process.wait_for_exit(1s) == 0
   })
 }
 

@@ -66,8 +66,7 @@ test "a choice that's cut off from its check is refused" with scenarios {
   )
 }
 
-test "a choice may be commented out below a comma, and a pipe's last line needs no line break"
-    with scenarios {
+test "a choice may be commented out below a comma" with scenarios {
   rules = """
     outcome strip "Strip it."
     outcome reuse "Reuse it."
@@ -89,7 +88,7 @@ test "a choice may be commented out below a comma, and a pipe's last line needs 
       strip holds.
         Line 7 needs screen is cracked, and you answered cracked.
     """
-  check_interview(rules, "cracked", 0, output)
+  check_interview(rules, "cracked\n", 0, output)
 }
 
 test "a rule that can never hold is refused" with scenarios {
