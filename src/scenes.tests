@@ -15,6 +15,8 @@ pub fn files() -> Map<Text, List<u8>> { main_host().edit_disk(disk => copy disk.
 
 pub fn has_folder(path: Str) -> Bool { main_host().edit_disk(disk => disk.is_folder(path)) }
 
+pub fn list_bench() -> CommandResult { run_command("rules --records bench --list") }
+
 // Checks all that's printed after the opening line, and the exit code.
 pub fn check_interview(rules: Str, input: Str, exit_code: u8, output: Str) {
   opening = "Type ? if you can't tell, why to see why a check matters, or help for more."
@@ -28,5 +30,20 @@ pub fn check_interview(rules: Str, input: Str, exit_code: u8, output: Str) {
 pub const two_outcomes: Str = """
   outcome strip "Put it on the parts shelf."
   outcome reuse "Put it in the queue for wiping."
+
+  """
+
+// The rules for the tests of records.
+pub const three_checks: Str = """
+  outcome strip "Put it on the parts shelf."
+  outcome repair "Put it on the repair shelf."
+  outcome reuse "Put it in the queue for wiping."
+  check swollen 5s "Is the battery swollen?"
+  check year 20s "What year is on the label?" from 1990 to 2100
+  check screen 45s "How does the screen look?" one of good, marked, cracked
+  strip if swollen because "It's a fire risk."
+  strip if year < 2015
+  repair if screen is cracked
+  otherwise reuse
 
   """

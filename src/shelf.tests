@@ -1,24 +1,11 @@
-// These tests run the real main on a simulated machine, with a folder of records.
+// These tests run the real main on a simulated machine, and open and save the records in
+// its folder.
 import server/scenarios {
   CommandResult, HostProcess, becomes_true, check_concurrent, main_host, power_loss, read_file,
   remove_file, run_command, start_command, write_file,
 }
 import sim
-import ./scenes { files, has_folder, with_rules }
-
-const rules: Str = """
-  outcome strip "Put it on the parts shelf."
-  outcome repair "Put it on the repair shelf."
-  outcome reuse "Put it in the queue for wiping."
-  check swollen 5s "Is the battery swollen?"
-  check year 20s "What year is on the label?" from 1990 to 2100
-  check screen 45s "How does the screen look?" one of good, marked, cracked
-  strip if swollen because "It's a fire risk."
-  strip if year < 2015
-  repair if screen is cracked
-  otherwise reuse
-
-  """
+import ./scenes { files, has_folder, list_bench, three_checks, with_rules }
 
 const new_rules: Str = """
   outcome strip "Put it on the parts shelf."
@@ -32,10 +19,8 @@ const new_rules: Str = """
 
   """
 
-fn list() -> CommandResult { run_command("rules --records bench --list") }
-
 test "a laptop is left, carried on with, and finished by a repairer" with scenarios {
-  with_rules(rules, () => {
+  with_rules(three_checks, () => {
     expect run_command("rules --records bench --laptop A17", input: "can't tell\ndone\n")
       == CommandResult {
         exit_code: 3,
@@ -85,7 +70,8 @@ test "a laptop is left, carried on with, and finished by a repairer" with scenar
         """,
     }
 
-    expect list() == CommandResult { stdout: "For a repairer:\n  a17: couldn't tell swollen\n" }
+    expect list_bench()
+      == CommandResult { stdout: "For a repairer:\n  a17: couldn't tell swollen\n" }
     expect run_command(
       "rules --records bench --laptop a17",
       input: "undo\n2016\nchange swollen no\nmarked\n",
@@ -157,7 +143,7 @@ test "a laptop is left, carried on with, and finished by a repairer" with scenar
 }
 
 test "an answer that's set aside counts again under rules that allow it" with scenarios {
-  with_rules(rules, () => {
+  with_rules(three_checks, () => {
     write_file("new", new_rules)
     write_file("bench/b2.answers", "swollen no\nscreen marked\nyear 2016\n")
     expect run_command(
@@ -251,7 +237,7 @@ test "an answer that's set aside counts again under rules that allow it" with sc
 
 test "a tag is 1 to 40 letters, digits, - or _, in lower case" with scenarios {
   tag = each<Text>("7", "-A_z", "X".repeat(40))
-  with_rules(rules, () => {
+  with_rules(three_checks, () => {
     expect run_command("rules --records a/b --laptop={tag}", input: "yes\n").exit_code == 0
     expect read_file("a/b/{tag.lower_ascii()}.answers") == "swollen yes\n"
   })
@@ -276,7 +262,7 @@ test "a wrong command line or rules file is refused before the folder is made" w
     "rules --check --records bench --list",
     "gone --records bench --laptop a9",
   )
-  with_rules(rules, () => {
+  with_rules(three_checks, () => {
     refusal = run_command(command, input: "no\n")
     expect refusal.exit_code == 2
       and refusal.stdout == ""
@@ -290,7 +276,7 @@ test "a record with a mistake is refused, and left untouched" with scenarios {
     ("swollen no\r\nyear\n", "2: expected a check's name and one word"),
     ("swollen no\nyear 2020\nswollen yes", "3: swollen is answered twice"),
   )
-  with_rules(rules, () => {
+  with_rules(three_checks, () => {
     write_file("bench/a30.answers", record)
     expect run_command("rules --records bench --laptop a30", input: "undo\n")
       == CommandResult { exit_code: 2, stderr: "triage: bench/a30.answers:{message}\n" }
@@ -299,7 +285,7 @@ test "a record with a mistake is refused, and left untouched" with scenarios {
 }
 
 test "a run that changes no answer writes no record" with scenarios {
-  with_rules(rules, () => {
+  with_rules(three_checks, () => {
     write_file("bench/a1.answers", "swollen   N\r\nhinges loose")
     for tag in ["a1", "a2"] {
       _ = run_command("rules --records bench --laptop {tag}", input: "why\nanswers\nmaybe\ndone\n")
@@ -307,82 +293,6 @@ test "a run that changes no answer writes no record" with scenarios {
 
     expect read_file("bench/a1.answers") == "swollen   N\r\nhinges loose"
     expect read_file("bench/a2.answers") is none
-  })
-}
-
-// --- The list
-
-test "the list groups the laptops, goes on past a bad record, and changes nothing" with scenarios {
-  with_rules(rules.replace("otherwise reuse", "reuse if screen is good"), () => {
-    write_file("bench/a9.answers", "swollen yes\n")
-    write_file("bench/a10.answers", "swollen no\nyear 2020\nscreen good\n")
-    write_file("bench/a10-b.answers", "swollen ?\nyear 2012\n")
-    write_file("bench/a17.answers", "year ?\nswollen ?\n")
-    write_file("bench/a18.answers", "swollen no\nyear 2020\nscreen marked\n")
-    write_file("bench/a20.answers", "swollen no\nyear 1985\nhinges loose\n")
-    write_file("bench/a30.answers", "swollen no\nyear 2020\nswollen yes\n")
-    write_file("bench/a40.answers", "")
-    write_file("bench/notes.txt", "Order more chargers.\n")
-    before = files()
-    expect list() == CommandResult {
-      exit_code: 2,
-      stdout: """
-        For a repairer:
-          a17: couldn't tell swollen, year
-          a18: every outcome is ruled out
-        Not finished:
-          a20: next is year
-        Decided:
-          a10: reuse
-          a10-b: strip
-          a9: strip
-        Unreadable:
-          a30
-
-        """,
-      stderr: "triage: bench/a30.answers:3: swollen is answered twice\n",
-    }
-
-    expect files() == before
-  })
-}
-
-test "the list skips empty records, and files with other names" with scenarios {
-  with_rules(rules, () => {
-    _ = run_command("rules --records bench --laptop a1", input: "no\nundo\n")
-    names: List<Text> = ["A2.answers", ".answers", "a.3.answers", "a4", "a5.answers~", "a6.ANSWERS"]
-    for name in names + ["{"x".repeat(41)}.answers"] { write_file("bench/{name}", "swollen yes\n") }
-    expect list() == CommandResult { stdout: "No laptops on record.\n" }
-
-    write_file("bench/a7.answers", "hinges loose\n")
-    expect list() == CommandResult { stdout: "Not finished:\n  a7: next is swollen\n" }
-  })
-}
-
-test "a record that the disk won't give is unreadable, and isn't taken for empty" with scenarios {
-  with_rules(rules, () => {
-    for name in ["a1.answers", "a2.answers/inside", "a3.answers"] {
-      write_file("bench/{name}", "swollen yes\n")
-    }
-
-    main_host().edit_disk(disk => disk.denied = ["bench/a1.answers"])
-    listed = list()
-    expect listed.exit_code == 2
-      and listed.stdout == "Decided:\n  a3: strip\nUnreadable:\n  a1\n  a2\n"
-    expect listed.stderr.lines() is [first, second]
-      and first.contains("a1.answers")
-      and second.contains("a2.answers")
-
-    opened = run_command("rules --records bench --laptop {each("a1", "a2")}", input: "no\n")
-    expect opened.exit_code == 2 and opened.stdout == ""
-  })
-}
-
-test "listing a missing folder is an error, and doesn't make it" with scenarios {
-  with_rules(rules, () => {
-    expect list()
-      == CommandResult { exit_code: 2, stderr: "triage: \"bench\": no such file or folder\n" }
-    expect not has_folder("bench")
   })
 }
 
@@ -397,14 +307,14 @@ fn start_a17() -> HostProcess {
 }
 
 test "a second run on an open laptop is refused at once, and others aren't held up" with scenarios {
-  with_rules(rules, () => {
+  with_rules(three_checks, () => {
     write_file("new", new_rules)
     first = start_a17()
     second = start_command("new --records ./bench/ --laptop A17", piped_input: "2012\n".bytes)
     expect second.wait_for_exit(10ms) == 2 and second.stdout() == ""
     expect second.stderr() == "triage: laptop a17 is already open in another terminal\n"
     expect run_command("rules --records bench --laptop a18", input: "yes\n").exit_code == 0
-    expect list()
+    expect list_bench()
       == CommandResult { stdout: "Not finished:\n  a17: next is year\nDecided:\n  a18: strip\n" }
 
     first.type_text("2020\ndone\n")
@@ -414,7 +324,7 @@ test "a second run on an open laptop is refused at once, and others aren't held 
 }
 
 test "a killed run leaves its answers, and nothing to clear" with scenarios {
-  with_rules(rules, () => {
+  with_rules(three_checks, () => {
     first = start_a17()
     first.signal(:kill)
     _ = first.wait_for_exit(1s)
@@ -426,7 +336,7 @@ test "a killed run leaves its answers, and nothing to clear" with scenarios {
 test "two runs that start together lose no answer" with scenarios {
   other = each("a17", "a18")
   with_rules(
-    rules,
+    three_checks,
     () => check_concurrent(
       "rules --records bench --laptop a17",
       "rules --records bench --laptop {other}",
@@ -438,7 +348,7 @@ test "two runs that start together lose no answer" with scenarios {
 }
 
 test "the list sees a record before or after a save, and never in between" with scenarios {
-  with_rules(rules, () => {
+  with_rules(three_checks, () => {
     write_file("bench/a17.answers", "swollen no\n")
     check_concurrent(
       "rules --records bench --laptop a17",
@@ -456,7 +366,7 @@ const changed: Str = "triage: laptop a17's record changed during this run, "
 test "a run stops, and doesn't overwrite an answer that reached the record meanwhile"
     with scenarios {
   is_second_terminal = each(false, true)
-  with_rules(rules, () => {
+  with_rules(three_checks, () => {
     first = start_a17()
     if is_second_terminal {
       remove_file("bench/.a17.lock")
@@ -474,7 +384,7 @@ test "a run stops, and doesn't overwrite an answer that reached the record meanw
 }
 
 test "a failing disk doesn't take another run's identical answer off the record" with scenarios {
-  with_rules(rules, () => {
+  with_rules(three_checks, () => {
     first = start_a17()
     write_file("bench/a17.answers", "swollen no\nyear 2021\n")
     main_host().edit_disk(disk => disk.failing_changes = [0])
@@ -488,7 +398,7 @@ test "a record that's written at any moment is kept, unless a save is under way 
     with scenarios {
   operation = each(1..=120)
   is_disk_failing = each(false, true)
-  with_rules(rules, () => {
+  with_rules(three_checks, () => {
     write_file("bench/.a17.lock", "")
     (_, was_saving) = sim.pause_at_file_operation(
       operation,
@@ -524,7 +434,7 @@ test "if any one step of a save fails, there's no reply and the record is as it 
     ("swollen no\n", "undo", ""),
   )
   passing = each(0..8)
-  with_rules(rules, () => {
+  with_rules(three_checks, () => {
     if before is some(text) { write_file("bench/a17.answers", text) }
     process = start_command("rules --records bench --laptop a17")
     expect becomes_true(1s, () => process.stdout().ends_with("]> "))
@@ -550,7 +460,7 @@ test "if the disk fails for good during a save, the error says what may have hap
     (0, "that wasn't saved", "swollen no\n"),
     (1, "that may or may not have been saved", "swollen no\nyear 2020\n"),
   )
-  with_rules(rules, () => {
+  with_rules(three_checks, () => {
     process = start_a17()
     main_host().edit_disk(disk => disk.syncs_before_failure = passing)
     process.type_text("2020\n")
@@ -569,7 +479,7 @@ test "whatever fails, the record has each answer whose reply was seen" with scen
     ("undo year", "Took back", "swollen ?\n"),
   ]
   input = turns.map(turn => "{turn.0}\n").join("")
-  with_rules(rules, () => {
+  with_rules(three_checks, () => {
     output =
       simulate(() => run_command("rules --records a/bench --laptop a17", input: input)).stdout
     power_loss()
