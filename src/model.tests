@@ -1,5 +1,8 @@
-// A slow, plain model of what a rules file means, for conversations.tests. It knows things by their
-// names, and imports nothing from the program, so that one slip can't change both.
+// A slow, plain model of what a rules file means. It knows things by their names, and imports
+// nothing from the program, so that one slip can't change both.
+//
+// Use this model for any test that starts from a file's text, which rule_files.tests generates
+// along with its meaning. The one in reasoning.tests serves only that file.
 
 pub data Check {
   name: Text,

@@ -1,7 +1,10 @@
 import random
 import ./samples { all_answers, check_count, random_book }
 
-// The model is a plain recursive search, backward from the outcomes.
+// This file has a model of its own, a plain recursive search backward from the outcomes. It reads a
+// Rulebook, where the one in model.tests needs a file's names. So it can judge `next_step` alone,
+// with no loader or conversation in between, on every way to answer a few yes-or-no checks. It
+// knows nothing of choices, numbers or notes, so use model.tests for any other test.
 
 type Truth = yes | no | unknown
 
