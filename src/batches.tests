@@ -3,7 +3,7 @@ import server/scenarios {
   CommandResult, becomes_true, check_concurrent, main_host, power_loss, read_file, run_command,
   start_command, write_file,
 }
-import ./scenes { files, has_folder, with_rules }
+import ./scenes { files, four_checks, has_folder, list_bench, with_rules }
 
 const rules: Str = """
   outcome strip "Put it on the parts shelf."
@@ -204,7 +204,7 @@ test "a batch is begun by one command, and its laptops are then like any others"
       input: "no\n",
     )
     expect refusal.exit_code == 2 and refusal.stdout == "" and refusal.stderr.contains("screen")
-    expect run_command("rules --records bench --list")
+    expect list_bench()
       == CommandResult { stdout: "Not finished:\n  c7: next is screen\nDecided:\n  c8: repair\n" }
 
     expect run_command("rules --records bench --laptop c7", input: "?\nno\ndone\n")
@@ -270,6 +270,45 @@ test "carrying on with the batch's command keeps what the volunteer did" with sc
     plain = run_command("rules --records bench --laptop c1")
     expect run_command(batch("c1")) == CommandResult { ..plain, stderr: stderr else "" }
     expect read_file("bench/c1.answers") == record
+  })
+}
+
+test "a given answer isn't added to a record, so undo takes back the record's own" with scenarios {
+  output = """
+    Laptop e1
+    Your answers:
+      wet  no  Is it stained or corroded?
+    What follows:
+      dead_board is ruled out
+      strip is ruled out
+
+    Type ? if you can't tell, why to see why a check matters, or help for more.
+
+    How does the screen look? (about 45s)
+    screen [good/cracked/?]> undo
+    Took back wet, which was no.
+    Withdrawn:
+      dead_board is ruled out
+      strip is ruled out
+
+    Is it stained or corroded? (about 5s)
+    wet [yes/no/?]> done
+    Stopped before a verdict.
+
+    """
+  with_rules(four_checks, () => {
+    write_file("bench/e1.answers", "wet no\n")
+    expect run_command(
+      "rules --records bench --laptop e1 --given memory_gb=16",
+      input: "undo\ndone\n",
+    )
+      == CommandResult {
+        exit_code: 3,
+        stdout: output,
+        stderr: "triage: laptop e1 already has a record, so it isn't given memory_gb=16\n",
+      }
+
+    expect list_bench() == CommandResult { stdout: "No laptops on record.\n" }
   })
 }
 

@@ -6,7 +6,7 @@ import ./loader
 import ./reasoning { Answers }
 import ./rulebook { Rulebook }
 import ./samples { example }
-import ./scenes { with_rules }
+import ./scenes { list_bench, with_rules }
 
 test "the example rules have no mistakes" with scenarios {
   with_rules(example, () => {
@@ -36,7 +36,7 @@ test "a doubt about the battery goes straight to a repairer, and the list says s
   with_rules(example, () => {
     doubted = run_command("rules --records bench --laptop a", input: "?\nsound\nno\n2012\n")
     write_file("bench/b.answers", "swollen ?\ncasing sound\nliquid no\nyear 2012\n")
-    expect run_command("rules --records bench --list").stdout
+    expect list_bench().stdout
       == "For a repairer:\n  a: couldn't tell swollen\n  b: couldn't tell swollen\n"
     expect doubted.exit_code == 1
       and doubted.stdout.contains("]> ?\n\nNo verdict: ask a repairer.\n")

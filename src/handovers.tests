@@ -7,7 +7,7 @@ import server/scenarios {
 import ./conversations { expected_prompt, listed_unknowns, printed, random_move, typed }
 import ./model { Rules, Sheet, record_lines }
 import ./rule_files { pick, random_file }
-import ./scenes { with_rules }
+import ./scenes { list_bench, with_rules }
 
 fn open(input: Str, options: Str = "") -> CommandResult {
   run_command("rules --records bench --laptop a1{options}", input: input)
@@ -35,7 +35,7 @@ fn check_standing(rules: Rules, record: Sheet) {
   }
 
   expect opened.exit_code == exit_code and opened.stdout.contains(words)
-  expect run_command("rules --records bench --list")
+  expect list_bench()
     == CommandResult { stdout: if record.is_empty() { "No laptops on record.\n" } else { entry } }
   expect (read_file("bench/a1.answers") else "") == record_lines(record).join("")
 }

@@ -17,6 +17,19 @@ test "rules that can't be read or have a mistake exit with 2" with scenarios {
   })
 }
 
+test "--check counts what's in a file that has no mistakes" with scenarios {
+  rules = """
+    outcome strip "Put it on the parts shelf."
+    check wet 5s "Is it stained or corroded?"
+    check powers_on 30s "Does it turn on?"
+    strip if wet and not powers_on
+    """
+  with_rules(rules, () => {
+    expect run_command("rules --check")
+      == CommandResult { stdout: "No mistakes found in 1 outcome, 1 rule and 2 checks.\n" }
+  })
+}
+
 // Checks that the rules are refused before anything is asked, with and without --check.
 fn check_refused(rules: Str, message: Str) {
   with_rules(rules, () => {

@@ -47,3 +47,20 @@ pub const three_checks: Str = """
   otherwise reuse
 
   """
+
+// Rules with a fact, and with a check of each kind.
+pub const four_checks: Str = """
+  outcome strip "Put it on the parts shelf."
+  outcome repair "Put it on the repair shelf."
+  outcome reuse "Put it in the queue for wiping."
+  check screen 45s "How does the screen look?" one of good, cracked
+  check wet 5s "Is it stained or corroded?"
+  check powers_on 30s "Does it turn on?"
+  check memory_gb 1m30s "How many GB of memory has it?" from 0 to 256
+  dead_board if wet and not powers_on
+  strip if dead_board because "A board costs too much."
+  repair if screen is cracked
+  repair if memory_gb < 8
+  otherwise reuse
+
+  """

@@ -5,7 +5,7 @@ import server/scenarios {
   remove_file, run_command, start_command, write_file,
 }
 import sim
-import ./scenes { files, has_folder, list_bench, three_checks, with_rules }
+import ./scenes { files, four_checks, has_folder, list_bench, three_checks, with_rules }
 
 const new_rules: Str = """
   outcome strip "Put it on the parts shelf."
@@ -268,6 +268,42 @@ test "a wrong command line or rules file is refused before the folder is made" w
       and refusal.stdout == ""
       and refusal.stderr.starts_with("triage: ")
     expect not has_folder("bench")
+  })
+}
+
+test "a record that an editor wrote is carried on from" with scenarios {
+  output = """
+    Laptop e2
+    Your answers:
+      wet        can't tell  Is it stained or corroded?
+      powers_on  yes         Does it turn on?
+    What follows:
+      dead_board is ruled out
+      strip is ruled out
+
+    Type ? if you can't tell, why to see why a check matters, or help for more.
+
+    How does the screen look? (about 45s)
+    screen [good/cracked/?]> cracked
+
+    Verdict: repair
+    Put it on the repair shelf.
+
+    Reasons:
+      repair holds.
+        Line 10 needs screen is cracked, and you answered cracked.
+      strip is ruled out.
+        Line 9 needs dead_board, but dead_board is ruled out.
+      dead_board is ruled out.
+        Line 8 needs not powers_on, but you answered yes.
+
+    [done]> done
+
+    """
+  with_rules(four_checks, () => {
+    write_file("bench/e2.answers", "\u{feff}wet   Unsure\r\npowers_on Y")
+    expect run_command("rules --records bench --laptop e2", input: "cracked\ndone\n")
+      == CommandResult { exit_code: 0, stdout: output }
   })
 }
 
