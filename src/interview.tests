@@ -268,31 +268,31 @@ type Which = Int where 0 <= it < check_count
 type Move = say(Word) | change(Which, Word) | undo(Which) | undo_latest | why
 
 test "any conversation keeps the answers that a plain list does" (seed: u32, moves: List<Move>) {
-  var rng = random.new(seed), given = List<(Text, Word)>()
+  var rng = random.new(seed), expected = List<(Text, Word)>()
   var interview = Interview(random_book(edit rng))
   for move in moves {
     // The prompt names the check that's being asked for, unless the interview has ended.
     asked = interview.prompt().cut(' ').0 + ""
-    expect not given.any(entry => entry.0 == asked)
+    expect not expected.any(entry => entry.0 == asked)
 
     match move {
       :say(word) => {
         _ = interview.reply(word.name)
-        if asked != "[done]>" { given.push((asked, word)) }
+        if asked != "[done]>" { expected.push((asked, word)) }
       }
       :change(n, word) => {
         _ = interview.reply("change check{n} {word.name}")
-        if given.find_where(entry => entry.0 == "check{n}" and entry.1 != word) is some(at) {
-          given.push((given.remove(at).0, word))
+        if expected.find_where(entry => entry.0 == "check{n}" and entry.1 != word) is some(at) {
+          expected.push((expected.remove(at).0, word))
         }
       }
       :undo(n) => {
         _ = interview.reply("undo check{n}")
-        given.retain(entry => entry.0 != "check{n}")
+        expected.retain(entry => entry.0 != "check{n}")
       }
       :undo_latest => {
         _ = interview.reply("undo")
-        _ = given.pop()
+        _ = expected.pop()
       }
       :why => _ = interview.reply("why")
     }
@@ -307,6 +307,6 @@ test "any conversation keeps the answers that a plain list does" (seed: u32, mov
       )
     )
 
-    expect kept == given
+    expect kept == expected
   }
 }

@@ -25,11 +25,7 @@ pub fn judge(tag: Str, record: Record, book: Rulebook) -> Entry {
   match reasoning.next_step(book, answers) {
     :no_verdict => Entry { tag, group: :for_repairer, detail: reasons.hold_up(book, answers) }
     :ask(check) => Entry { tag, group: :unfinished, detail: "next is {book.checks[check].name}" }
-    :verdict(outcome) => Entry {
-      tag,
-      group: :decided,
-      detail: book.facts[book.outcomes[outcome].fact].name,
-    }
+    :verdict(outcome) => Entry { tag, group: :decided, detail: book.outcome_name(outcome) }
   }
 }
 

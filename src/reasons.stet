@@ -94,10 +94,9 @@ spec fn keeps_cited(reasons: [Reason], answers: Answers, other: Answers) -> Bool
 pub fn verdict(book: Rulebook, answers: Answers, winner: Size) -> Text {
   proved require shows_verdict(book, answers, :already, winner)
 
-  outcome = book.outcomes[winner]
   findings = reasoning.work_out(book, answers)
   text = explain(verdict_reasons(winner, findings), findings)
-  "Verdict: {book.facts[outcome.fact].name}\n{outcome.advice}\n\n{text}"
+  "Verdict: {book.outcome_name(winner)}\n{book.outcomes[winner].advice}\n\n{text}"
 }
 
 // Returns why the winner holds, and then why each outcome above it doesn't.
@@ -180,7 +179,7 @@ spec fn is_noted_and_met(book: Rulebook, answers: Answers, rule: Rule) -> Bool {
     and shows_rule(book, answers, :already, book.facts.size, rule, true)
 }
 
-spec fn gives_as_holding(reasons: [Reason], line: Int) -> Bool {
+spec fn cites_as_holding(reasons: [Reason], line: Int) -> Bool {
   any reason in reasons {
     reason.status == :holding and any ground in reason.grounds { ground.line == line }
   }
@@ -196,7 +195,7 @@ fn also_found(reasons: [Reason], findings: Findings) -> List<Rule> {
   // the file.
   claim every rule: Rule {
     result.has(rule)
-      == (is_noted_and_met(book, answers, rule) and not gives_as_holding(reasons, rule.line))
+      == (is_noted_and_met(book, answers, rule) and not cites_as_holding(reasons, rule.line))
   }
 
   claim every at in 1..result.size { result[at - 1].line <= result[at].line }
@@ -209,11 +208,11 @@ fn also_found(reasons: [Reason], findings: Findings) -> List<Rule> {
   }
 
   holding = reasons.filter(reason => reason.status == :holding)
-  given = Set.of(holding.flat_map(reason => reason.grounds.map(ground => ground.line)))
+  cited_lines = Set.of(holding.flat_map(reason => reason.grounds.map(ground => ground.line)))
   var found = findings.book.facts.flat_map(fact => fact.rules.filter(rule => {
     rule.note is not none
-      and not rule.conditions.is_empty()
-      and not given.has(rule.line)
+      and not rule.is_otherwise()
+      and not cited_lines.has(rule.line)
       and findings.rule_way(rule, true) == :reached
   }))
 
@@ -369,8 +368,9 @@ fn render(reasons: [Reason], findings: Findings) -> Text {
 
   var text = "Reasons:\n"
   for reason in reasons {
-    text.add("  {findings.book.facts[reason.fact].name} {reason.status.phrase}")
-    if reason.grounds.is_empty() { text.add(", as no other outcome does") }
+    fact = findings.book.facts[reason.fact]
+    text.add("  {fact.name} {reason.status.phrase}")
+    if fact.has_otherwise() { text.add(", as no other outcome does") }
     text.add(if reason.note is some(note) { ". {note}\n" } else { ".\n" })
     for ground in reason.grounds {
       link = if ground.is_met { "and" } else { "but" }

@@ -99,8 +99,8 @@ pub fn Record.set_aside(self, book: Rulebook) -> Text {
 }
 
 spec fn has_line(record: Record, check: Check, answer: Answer?) -> Bool {
-  if answer is some(given) {
-    record.words.get(check.name) == readings.word(check.scale, given)
+  if answer is some(answered) {
+    record.words.get(check.name) == readings.word(check.scale, answered)
   } else {
     not record.words.has(check.name)
   }

@@ -16,7 +16,7 @@ spec fn follows(book: Rulebook, answers: Answers, conclusion: Conclusion) -> Boo
 }
 
 // An `otherwise` holds whatever the answers are, so it isn't worth listing.
-spec fn is_given(book: Rulebook, conclusion: Conclusion) -> Bool {
+spec fn is_by_otherwise(book: Rulebook, conclusion: Conclusion) -> Bool {
   conclusion is :fact(fact, _)
     and fact < book.facts.size
     and any rule in book.facts[fact].rules { rule.conditions.is_empty() }
@@ -25,7 +25,7 @@ spec fn is_given(book: Rulebook, conclusion: Conclusion) -> Bool {
 // Returns each fact that the answers decide, and the verdict.
 fn conclusions(book: Rulebook, answers: Answers) -> List<Conclusion> {
   claim every each: Conclusion {
-    result.has(each) == (follows(book, answers, each) and not is_given(book, each))
+    result.has(each) == (follows(book, answers, each) and not is_by_otherwise(book, each))
   }
 
   var found = List<Conclusion>()
@@ -36,12 +36,11 @@ fn conclusions(book: Rulebook, answers: Answers) -> List<Conclusion> {
         == (each is :fact(done, _)
           and done < at
           and follows(book, answers, each)
-          and not is_given(book, each))
+          and not is_by_otherwise(book, each))
     }
 
     status = findings.status(at)
-    is_otherwise = fact.rules.any(rule => rule.conditions.is_empty())
-    if status != :undecided and not is_otherwise { found.push(:fact(at, status)) }
+    if status != :undecided and not fact.has_otherwise() { found.push(:fact(at, status)) }
   }
 
   proof meaning.verdict_is_unique(book, answers)
@@ -89,7 +88,7 @@ pub fn revision(at: Size, book: Rulebook, before: Answers, after: Answers) -> Te
 fn section(title: Str, found: [Conclusion], book: Rulebook) -> Text {
   lines = found.map(conclusion => match conclusion {
     :fact(fact, status) => "{book.facts[fact].name} {status.phrase}"
-    :verdict(outcome) => "the verdict is {book.facts[book.outcomes[outcome].fact].name}"
+    :verdict(outcome) => "the verdict is {book.outcome_name(outcome)}"
   })
 
   if lines.is_empty() { "" } else { "{title}\n  {lines.join("\n  ")}\n" }

@@ -32,8 +32,14 @@ pub data Condition { subject: Subject, expected: Bool, text: Text }
 // A rule holds when all of its conditions are met.
 pub data Rule { line: Int, conditions: List<Condition>, note: Text? = none }
 
+// An `otherwise` is kept as a rule with no conditions, so it holds whatever the answers are.
+pub fn Rule.is_otherwise(self) -> Bool { @conditions.is_empty() }
+
 // A fact holds when any of its rules does.
 pub data Fact { name: Text, rules: List<Rule> }
+
+// The loader allows such a fact no other rule.
+pub fn Fact.has_otherwise(self) -> Bool { @rules.any(rule => rule.is_otherwise()) }
 
 pub data Outcome { fact: Size, advice: Text }
 
@@ -61,6 +67,8 @@ pub spec fn has_distinct_lines(facts: [Fact]) -> Bool {
     }
   }
 }
+
+pub fn Rulebook.outcome_name(self, outcome: Size) -> Str { @facts[@outcomes[outcome].fact].name }
 
 // Returns each check's position by its name.
 pub fn Rulebook.check_positions(self) -> Map<Text, Size> {
