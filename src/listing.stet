@@ -3,6 +3,7 @@ import ./reasoning
 import ./reasons
 import ./records { Record }
 import ./rulebook { Rulebook }
+import ./sections { section }
 
 table Group    | heading: Str {
   for_repairer | "For a repairer"
@@ -31,17 +32,16 @@ pub fn judge(tag: Str, record: Record, book: Rulebook) -> Entry {
 
 pub fn unreadable(tag: Str) -> Entry { Entry { tag, group: :unreadable, detail: none } }
 
+fn Entry.line(self) -> Text {
+  if @detail is some(detail) { "{@tag}: {detail}" } else { @tag }
+}
+
 pub fn render(entries: [Entry]) -> Text {
   if entries.is_empty() { return "No laptops on record.\n" }
   var text = ""
   for group in Group.all {
     members = entries.filter(entry => entry.group == group).sorted_by(entry => entry.tag[..])
-    if not members.is_empty() { text.add("{group.heading}:\n") }
-    for entry in members {
-      text.add(
-        if entry.detail is some(detail) { "  {entry.tag}: {detail}\n" } else { "  {entry.tag}\n" }
-      )
-    }
+    text.add(section(group.heading, members.map(entry => entry.line())))
   }
 
   text

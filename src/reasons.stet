@@ -4,6 +4,7 @@ import ./meaning { has_status, shows_condition, shows_fact, shows_rule, shows_ve
 import ./readings
 import ./reasoning { Answers, Findings, Status }
 import ./rulebook { Condition, Rule, Rulebook, has_distinct_lines }
+import ./sections { section }
 
 part proofs/reasons
 
@@ -162,13 +163,24 @@ fn explain(reasons: [Reason], findings: Findings) -> Text {
   proved require findings.is_complete()
   proved require every reason in reasons { is_true_reason(findings.book, findings.answers, reason) }
 
-  lines = also_found(reasons, findings).map(rule => {
-    note = rule.note else panic("only a rule with a note is listed")
-    "  Line {rule.line} holds. {note}\n"
+  found = also_found(reasons, findings).map(rule => note_line(rule, " holds"))
+  doubted = doubts.find(findings).map(doubt => {
+    names = doubt.checks.map(check => copy findings.book.checks[check].name)
+    note_line(doubt.rule, ", since you couldn't tell {names.join(", ")}")
   })
 
-  found = if lines.is_empty() { "" } else { "Also found:\n{lines.join("")}\n" }
-  "{found}{not_ruled_out(findings)}{render(reasons, findings)}"
+  var text = ""
+  for notes in [section("Also found", found), section("Not ruled out", doubted)] {
+    if not notes.is_empty() { text.add("{notes}\n") }
+  }
+
+  text + render(reasons, findings)
+}
+
+// `standing` says why the rule is listed.
+fn note_line(rule: Rule, standing: Str) -> Text {
+  note = rule.note else panic("only a rule with a note is listed")
+  "Line {rule.line}{standing}. {note}"
 }
 
 // An `otherwise` has no conditions, and holds whatever the answers are.
@@ -218,20 +230,6 @@ fn also_found(reasons: [Reason], findings: Findings) -> List<Rule> {
 
   found.sort_by(rule => rule.line)
   found
-}
-
-// Returns the notes that a can't tell leaves open and then a blank line, or nothing if there's
-// none.
-fn not_ruled_out(findings: Findings) -> Text {
-  proved require findings.is_complete()
-
-  lines = doubts.find(findings).map(doubt => {
-    names = doubt.checks.map(check => copy findings.book.checks[check].name)
-    note = doubt.rule.note else panic("only a rule with a note is listed")
-    "  Line {doubt.rule.line}, since you couldn't tell {names.join(", ")}. {note}\n"
-  })
-
-  if lines.is_empty() { "" } else { "Not ruled out:\n{lines.join("")}\n" }
 }
 
 // Returns the facts of the outcomes that the answers leave open.

@@ -2,6 +2,7 @@
 import ./readings
 import ./reasoning { Answer, Answers }
 import ./rulebook { Check, Rulebook, has_distinct_names }
+import ./sections { section }
 import ./syntax
 
 // Each line's word by its check's name, from the oldest to the latest. A record outlives the rules
@@ -93,9 +94,8 @@ pub fn Record.answers(self, book: Rulebook) -> Answers {
 // Returns the lines that don't count under these rules, with a heading, or nothing if all do.
 pub fn Record.set_aside(self, book: Rulebook) -> Text {
   counted = Set.of(@answers(book).map((at, _) => copy book.checks[at].name))
-  lines =
-    @words.filter_map((name, word) => if counted.has(name) { none } else { "  {name} {word}\n" })
-  if lines.is_empty() { "" } else { "Set aside:\n{lines.join("")}" }
+  lines = @words.filter_map((name, word) => if counted.has(name) { none } else { "{name} {word}" })
+  section("Set aside", lines)
 }
 
 spec fn has_line(record: Record, check: Check, answer: Answer?) -> Bool {

@@ -4,6 +4,7 @@ import ./meaning { shows_fact, shows_verdict }
 import ./readings
 import ./reasoning { Answers, Status }
 import ./rulebook { Rulebook }
+import ./sections { section }
 
 type Conclusion = fact(Size, Status) | verdict(outcome: Size)
 
@@ -64,7 +65,7 @@ pub fn so_far(book: Rulebook, answers: Answers) -> Text {
     ["  {check.name}", readings.show(check.scale, answer), copy check.question]
   })
 
-  found = section("What follows:", conclusions(book, answers), book)
+  found = section("What follows", describe(conclusions(book, answers), book))
   "Your answers:\n{unicode.format_table(rows, [])}{found}"
 }
 
@@ -82,14 +83,12 @@ pub fn revision(at: Size, book: Rulebook, before: Answers, after: Answers) -> Te
     text.add(" Kept your {(before.size - 1).with_noun("other answer", "other answers")}.")
   }
 
-  "{text}\n{section("Withdrawn:", withdrawn(book, before, after), book)}"
+  "{text}\n{section("Withdrawn", describe(withdrawn(book, before, after), book))}"
 }
 
-fn section(title: Str, found: [Conclusion], book: Rulebook) -> Text {
-  lines = found.map(conclusion => match conclusion {
+fn describe(found: [Conclusion], book: Rulebook) -> List<Text> {
+  found.map(conclusion => match conclusion {
     :fact(fact, status) => "{book.facts[fact].name} {status.phrase}"
     :verdict(outcome) => "the verdict is {book.outcome_name(outcome)}"
   })
-
-  if lines.is_empty() { "" } else { "{title}\n  {lines.join("\n  ")}\n" }
 }
