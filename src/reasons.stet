@@ -1,17 +1,17 @@
 // Explains how an interview ended, from the outcomes back to the answers.
-import ./doubts
 import ./meaning { has_status, shows_condition, shows_fact, shows_rule, shows_verdict }
+import ./notes
 import ./readings
 import ./reasoning { Answers, Findings, Status }
-import ./rulebook { Condition, Rule, Rulebook, has_distinct_lines }
+import ./rulebook { Condition, Rule, Rulebook }
 import ./sections { section }
 
 part proofs/reasons
 
 // A condition that helps to explain a fact's status, and the line of its rule.
-data Ground { line: Int, condition: Condition, is_met: Bool }
+pub data Ground { line: Int, condition: Condition, is_met: Bool }
 
-data Reason { fact: Size, status: Status, note: Text?, grounds: List<Ground> }
+pub data Reason { fact: Size, status: Status, note: Text?, grounds: List<Ground> }
 
 // The ground is one of the rule's conditions, and says truly whether the answers meet it.
 spec fn is_ground_of(
@@ -50,7 +50,7 @@ spec fn names_failure(
   }
 }
 
-spec fn is_true_reason(book: Rulebook, answers: Answers, reason: Reason) -> Bool {
+pub spec fn is_true_reason(book: Rulebook, answers: Answers, reason: Reason) -> Bool {
   if reason.fact >= book.facts.size { return false }
   rules = book.facts[reason.fact].rules
   has_status(book, answers, reason.fact, reason.status)
@@ -163,15 +163,15 @@ fn explain(reasons: [Reason], findings: Findings) -> Text {
   proved require findings.is_complete()
   proved require every reason in reasons { is_true_reason(findings.book, findings.answers, reason) }
 
-  found = also_found(reasons, findings).map(rule => note_line(rule, " holds"))
-  doubted = doubts.find(findings).map(doubt => {
+  found = notes.also_found(reasons, findings).map(rule => note_line(rule, " holds"))
+  doubted = notes.not_ruled_out(findings).map(doubt => {
     names = doubt.checks.map(check => copy findings.book.checks[check].name)
     note_line(doubt.rule, ", since you couldn't tell {names.join(", ")}")
   })
 
   var text = ""
-  for notes in [section("Also found", found), section("Not ruled out", doubted)] {
-    if not notes.is_empty() { text.add("{notes}\n") }
+  for list in [section("Also found", found), section("Not ruled out", doubted)] {
+    if not list.is_empty() { text.add("{list}\n") }
   }
 
   text + render(reasons, findings)
@@ -181,55 +181,6 @@ fn explain(reasons: [Reason], findings: Findings) -> Text {
 fn note_line(rule: Rule, standing: Str) -> Text {
   note = rule.note else panic("only a rule with a note is listed")
   "Line {rule.line}{standing}. {note}"
-}
-
-// An `otherwise` has no conditions, and holds whatever the answers are.
-spec fn is_noted_and_met(book: Rulebook, answers: Answers, rule: Rule) -> Bool {
-  (any fact in book.facts { fact.rules.has(rule) })
-    and rule.note is not none
-    and not rule.conditions.is_empty()
-    and shows_rule(book, answers, :already, book.facts.size, rule, true)
-}
-
-spec fn cites_as_holding(reasons: [Reason], line: Int) -> Bool {
-  any reason in reasons {
-    reason.status == :holding and any ground in reason.grounds { ground.line == line }
-  }
-}
-
-fn also_found(reasons: [Reason], findings: Findings) -> List<Rule> {
-  spec book = findings.book
-  spec answers = findings.answers
-  proved require findings.is_complete()
-  proved require every reason in reasons { is_true_reason(book, answers, reason) }
-
-  // Just the rules that hold and have a note, but for those that the reasons give, in the order of
-  // the file.
-  claim every rule: Rule {
-    result.has(rule)
-      == (is_noted_and_met(book, answers, rule) and not cites_as_holding(reasons, rule.line))
-  }
-
-  claim every at in 1..result.size { result[at - 1].line <= result[at].line }
-
-  // No note of a rule that the answers meet is lost between this list and the reasons.
-  claim every rule: Rule {
-    if has_distinct_lines(book.facts) and is_noted_and_met(book, answers, rule) {
-      result.has(rule) or any reason in reasons { reason.note == rule.note }
-    }
-  }
-
-  holding = reasons.filter(reason => reason.status == :holding)
-  cited_lines = Set.of(holding.flat_map(reason => reason.grounds.map(ground => ground.line)))
-  var found = findings.book.facts.flat_map(fact => fact.rules.filter(rule => {
-    rule.note is not none
-      and not rule.is_otherwise()
-      and not cited_lines.has(rule.line)
-      and findings.rule_way(rule, true) == :reached
-  }))
-
-  found.sort_by(rule => rule.line)
-  found
 }
 
 // Returns the facts of the outcomes that the answers leave open.

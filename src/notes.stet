@@ -1,7 +1,61 @@
-// Finds the rules whose notes an ending has to show, as a "can't tell" leaves them undecided.
-import ./meaning { fact_hangs_on, is_undecided_rule, is_unknown_behind }
+// Picks the rules whose notes an ending has to show besides its reasons.
+import ./meaning { fact_hangs_on, is_undecided_rule, is_unknown_behind, shows_rule }
 import ./reasoning { Answers, Findings }
-import ./rulebook { Rule, Rulebook }
+import ./reasons { Reason, is_true_reason }
+import ./rulebook { Rule, Rulebook, has_distinct_lines }
+
+// --- Also found: the rules that hold
+
+// An `otherwise` has no conditions, and holds whatever the answers are.
+spec fn is_noted_and_met(book: Rulebook, answers: Answers, rule: Rule) -> Bool {
+  (any fact in book.facts { fact.rules.has(rule) })
+    and rule.note is not none
+    and not rule.conditions.is_empty()
+    and shows_rule(book, answers, :already, book.facts.size, rule, true)
+}
+
+spec fn cites_as_holding(reasons: [Reason], line: Int) -> Bool {
+  any reason in reasons {
+    reason.status == :holding and any ground in reason.grounds { ground.line == line }
+  }
+}
+
+pub fn also_found(reasons: [Reason], findings: Findings) -> List<Rule> {
+  spec book = findings.book
+  spec answers = findings.answers
+  proved require findings.is_complete()
+  proved require every reason in reasons { is_true_reason(book, answers, reason) }
+
+  // Just the rules that hold and have a note, but for those that the reasons give, in the order of
+  // the file.
+  claim every rule: Rule {
+    result.has(rule)
+      == (is_noted_and_met(book, answers, rule) and not cites_as_holding(reasons, rule.line))
+  }
+
+  claim every at in 1..result.size { result[at - 1].line <= result[at].line }
+
+  // No note of a rule that the answers meet is lost between this list and the reasons.
+  claim every rule: Rule {
+    if has_distinct_lines(book.facts) and is_noted_and_met(book, answers, rule) {
+      result.has(rule) or any reason in reasons { reason.note == rule.note }
+    }
+  }
+
+  holding = reasons.filter(reason => reason.status == :holding)
+  cited_lines = Set.of(holding.flat_map(reason => reason.grounds.map(ground => ground.line)))
+  var found = findings.book.facts.flat_map(fact => fact.rules.filter(rule => {
+    rule.note is not none
+      and not rule.is_otherwise()
+      and not cited_lines.has(rule.line)
+      and findings.rule_way(rule, true) == :reached
+  }))
+
+  found.sort_by(rule => rule.line)
+  found
+}
+
+// --- Not ruled out: the rules that a "can't tell" leaves undecided
 
 // A rule that has a note, and the can't tells that it hangs on.
 pub data Doubt { rule: Rule, checks: List<Size> }
@@ -20,7 +74,7 @@ spec fn has_unknowns_below(book: Rulebook, answers: Answers, doubt: Doubt, count
   }) and every at in 1..doubt.checks.size { doubt.checks[at - 1] < doubt.checks[at] }
 }
 
-pub fn find(findings: Findings) -> List<Doubt> {
+pub fn not_ruled_out(findings: Findings) -> List<Doubt> {
   spec book = findings.book
   spec answers = findings.answers
   proved require findings.is_complete()
