@@ -1,6 +1,6 @@
 // Says where each laptop on record stands.
-import ./reasoning
-import ./reasons
+import ./impasse
+import ./reasoning { Answers }
 import ./records { Record }
 import ./rulebook { Rulebook }
 import ./sections { section }
@@ -24,10 +24,16 @@ pub fn judge(tag: Str, record: Record, book: Rulebook) -> Entry {
 
   answers = record.answers(book)
   match reasoning.next_step(book, answers) {
-    :no_verdict => Entry { tag, group: :for_repairer, detail: reasons.hold_up(book, answers) }
+    :no_verdict => Entry { tag, group: :for_repairer, detail: hold_up(book, answers) }
     :ask(check) => Entry { tag, group: :unfinished, detail: "next is {book.checks[check].name}" }
     :verdict(outcome) => Entry { tag, group: :decided, detail: book.outcome_name(outcome) }
   }
+}
+
+// Says in a few words why there's no verdict.
+fn hold_up(book: Rulebook, answers: Answers) -> Text {
+  stuck = impasse.find(reasoning.work_out(book, answers)) else return "every outcome is ruled out"
+  "couldn't tell {stuck.unknowns.join(", ")}"
 }
 
 pub fn unreadable(tag: Str) -> Entry { Entry { tag, group: :unreadable, detail: none } }

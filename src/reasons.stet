@@ -1,4 +1,5 @@
 // Explains how an interview ended, from the outcomes back to the answers.
+import ./impasse
 import ./meaning { has_status, shows_condition, shows_fact, shows_rule, shows_verdict }
 import ./notes
 import ./readings
@@ -126,35 +127,16 @@ pub fn no_verdict(book: Rulebook, answers: Answers) -> Text {
   // An outcome that can't be ruled out stands in the way of those below it, so they need no
   // reasons.
   reasons = gather(up_to(outcomes, fact => findings.facts[fact].to_fail == :blocked), findings)
-  possible = still_possible(findings)
 
   var text = "No verdict: ask a repairer.\n"
-  if possible.is_empty() {
-    text.add("Every outcome is ruled out.\n")
+  if impasse.find(findings) is some(stuck) {
+    text.add("Still possible: {stuck.possible.join(", ")}\n")
+    text.add("You couldn't tell: {stuck.unknowns.join(", ")}\n")
   } else {
-    text.add("Still possible: {possible.map(fact => copy book.facts[fact].name).join(", ")}\n")
-    text.add("You couldn't tell: {unknowns(possible, findings)}\n")
+    text.add("Every outcome is ruled out.\n")
   }
 
   "{text}\n{explain(reasons, findings)}"
-}
-
-// Says in a few words why there's no verdict.
-pub fn hold_up(book: Rulebook, answers: Answers) -> Text {
-  findings = reasoning.work_out(book, answers)
-  possible = still_possible(findings)
-  if possible.is_empty() { return "every outcome is ruled out" }
-  "couldn't tell {unknowns(possible, findings)}"
-}
-
-// A repairer may get further than the reasons do, so this covers every outcome that's open.
-fn unknowns(possible: [Size], findings: Findings) -> Text {
-  proved require findings.is_complete()
-
-  cited_checks(gather(possible, findings))
-    .filter(check => findings.answers.get(check) == :cant_tell)
-    .map(check => copy findings.book.checks[check].name)
-    .join(", ")
 }
 
 // Returns what every ending closes with: the notes that its reasons leave out, and then the
@@ -183,41 +165,14 @@ fn note_line(rule: Rule, standing: Str) -> Text {
   "Line {rule.line}{standing}. {note}"
 }
 
-// Returns the facts of the outcomes that the answers leave open.
-fn still_possible(findings: Findings) -> List<Size> {
-  spec book = findings.book
-  spec answers = findings.answers
-  proved require findings.is_complete()
-  claim every fact: Size {
-    result.has(fact) == any at, outcome in book.outcomes {
-      outcome.fact == fact and meaning.is_left_open(book, answers, at)
-    }
-  }
-
-  // Whatever the unknown checks would show, the laptop's right outcome is never left out.
-  claim every laptop: List<Int> {
-    every at, outcome in book.outcomes {
-      if meaning.could_be(laptop, answers) and meaning.is_right_for(book, laptop, at) {
-        result.has(outcome.fact)
-      }
-    }
-  } by {
-    meaning.right_outcome_is_left_open(book, answers, laptop)
-  }
-
-  outcomes = findings.book.outcomes.map(outcome => outcome.fact)
-  up_to(outcomes, fact => findings.status(fact) == :holding)
-    .filter(fact => findings.status(fact) != :failed)
-}
-
 // Returns the facts up to and including the first that `is_last`, or all of them.
-fn up_to(facts: [Size], is_last: fn(Size) -> Bool) -> List<Size> {
+pub fn up_to(facts: [Size], is_last: fn(Size) -> Bool) -> List<Size> {
   last = facts.find_where(is_last) else return copy facts
   copy facts[..last + 1]
 }
 
 // Returns a reason for each root and for each fact that a reason mentions, just once each.
-fn gather(roots: [Size], findings: Findings) -> List<Reason> {
+pub fn gather(roots: [Size], findings: Findings) -> List<Reason> {
   proved require findings.is_complete()
   claim every reason in result { is_true_reason(findings.book, findings.answers, reason) }
   claim is_closed(result) and every root in roots { explains(result, root) }
@@ -301,7 +256,7 @@ fn obstacles(rule: Rule, findings: Findings) -> List<Ground> {
   if failed is some(ground) { [ground] } else { unmet }
 }
 
-fn cited_checks(reasons: [Reason]) -> List<Size> {
+pub fn cited_checks(reasons: [Reason]) -> List<Size> {
   var checks = Set<Size>()
   for reason in reasons {
     for ground in reason.grounds {
