@@ -1,9 +1,9 @@
 // The conversation about one laptop: it takes the volunteer's lines, and returns what to print.
 import time
 import ./commands { Command }
+import ./endings
 import ./readings
 import ./reasoning { Answers, Step }
-import ./reasons
 import ./review
 import ./rulebook { Check, Rulebook }
 import ./why
@@ -114,8 +114,8 @@ fn Interview.take_back(edit self, check: Size) {
 fn Interview.describe_step(self) -> Text {
   match @step() {
     :ask(check) => question(@book.checks[check])
-    :verdict(outcome) => "{reasons.verdict(@book, @answers, outcome)}\n"
-    :no_verdict => "{reasons.no_verdict(@book, @answers)}\n"
+    :verdict(outcome) => "{endings.verdict(@book, @answers, outcome)}\n"
+    :no_verdict => "{endings.no_verdict(@book, @answers)}\n"
   }
 }
 

@@ -1,11 +1,7 @@
-// Explains how an interview ended, from the outcomes back to the answers.
-import ./impasse
+// Gathers the reasons for an ending, from the outcomes back to the answers.
 import ./meaning { has_status, shows_condition, shows_fact, shows_rule, shows_verdict }
-import ./notes
-import ./readings
 import ./reasoning { Answers, Findings, Status }
 import ./rulebook { Condition, Rule, Rulebook }
-import ./sections { section }
 
 part proofs/reasons
 
@@ -93,16 +89,8 @@ spec fn keeps_cited(reasons: [Reason], answers: Answers, other: Answers) -> Bool
   }
 }
 
-pub fn verdict(book: Rulebook, answers: Answers, winner: Size) -> Text {
-  proved require shows_verdict(book, answers, :already, winner)
-
-  findings = reasoning.work_out(book, answers)
-  text = explain(verdict_reasons(winner, findings), findings)
-  "Verdict: {book.outcome_name(winner)}\n{book.outcomes[winner].advice}\n\n{text}"
-}
-
 // Returns why the winner holds, and then why each outcome above it doesn't.
-fn verdict_reasons(winner: Size, findings: Findings) -> List<Reason> {
+pub fn for_verdict(winner: Size, findings: Findings) -> List<Reason> {
   spec book = findings.book
   spec answers = findings.answers
   proved require findings.is_complete() and shows_verdict(book, answers, :already, winner)
@@ -120,49 +108,13 @@ fn verdict_reasons(winner: Size, findings: Findings) -> List<Reason> {
   gather(roots, findings)
 }
 
-pub fn no_verdict(book: Rulebook, answers: Answers) -> Text {
-  findings = reasoning.work_out(book, answers)
-  outcomes = book.outcomes.map(outcome => outcome.fact)
-
-  // An outcome that can't be ruled out stands in the way of those below it, so they need no
-  // reasons.
-  reasons = gather(up_to(outcomes, fact => findings.facts[fact].to_fail == :blocked), findings)
-
-  var text = "No verdict: ask a repairer.\n"
-  if impasse.find(findings) is some(stuck) {
-    text.add("Still possible: {stuck.possible.join(", ")}\n")
-    text.add("You couldn't tell: {stuck.unknowns.join(", ")}\n")
-  } else {
-    text.add("Every outcome is ruled out.\n")
-  }
-
-  "{text}\n{explain(reasons, findings)}"
-}
-
-// Returns what every ending closes with: the notes that its reasons leave out, and then the
-// reasons.
-fn explain(reasons: [Reason], findings: Findings) -> Text {
+// An outcome that can't be ruled out stands in the way of those below it, so they need no reasons.
+pub fn for_no_verdict(findings: Findings) -> List<Reason> {
   proved require findings.is_complete()
-  proved require every reason in reasons { is_true_reason(findings.book, findings.answers, reason) }
+  claim every reason in result { is_true_reason(findings.book, findings.answers, reason) }
 
-  found = notes.also_found(reasons, findings).map(rule => note_line(rule, " holds"))
-  doubted = notes.not_ruled_out(findings).map(doubt => {
-    names = doubt.checks.map(check => copy findings.book.checks[check].name)
-    note_line(doubt.rule, ", since you couldn't tell {names.join(", ")}")
-  })
-
-  var text = ""
-  for list in [section("Also found", found), section("Not ruled out", doubted)] {
-    if not list.is_empty() { text.add("{list}\n") }
-  }
-
-  text + render(reasons, findings)
-}
-
-// `standing` says why the rule is listed.
-fn note_line(rule: Rule, standing: Str) -> Text {
-  note = rule.note else panic("only a rule with a note is listed")
-  "Line {rule.line}{standing}. {note}"
+  outcomes = findings.book.outcomes.map(outcome => outcome.fact)
+  gather(up_to(outcomes, fact => findings.facts[fact].to_fail == :blocked), findings)
 }
 
 // Returns the facts up to and including the first that `is_last`, or all of them.
@@ -265,45 +217,4 @@ pub fn cited_checks(reasons: [Reason]) -> List<Size> {
   }
 
   checks.keys()
-}
-
-fn render(reasons: [Reason], findings: Findings) -> Text {
-  proved require every reason in reasons { is_true_reason(findings.book, findings.answers, reason) }
-
-  var text = "Reasons:\n"
-  for reason in reasons {
-    fact = findings.book.facts[reason.fact]
-    text.add("  {fact.name} {reason.status.phrase}")
-    if fact.has_otherwise() { text.add(", as no other outcome does") }
-    text.add(if reason.note is some(note) { ". {note}\n" } else { ".\n" })
-    for ground in reason.grounds {
-      link = if ground.is_met { "and" } else { "but" }
-      found = evidence(ground.condition, findings)
-      text.add("    Line {ground.line} needs {ground.condition.text}, {link} {found}.\n")
-    }
-  }
-
-  text
-}
-
-fn evidence(condition: Condition, findings: Findings) -> Text {
-  // The volunteer is never said to have answered what they weren't asked, or couldn't tell.
-  claim if condition.subject is :check(check, _) {
-    match findings.answers.get(check) {
-      none => result == "it wasn't checked"
-      some(:cant_tell) => result == "you couldn't tell"
-      some(answer) =>
-        result == "you answered {readings.show(findings.book.checks[check].scale, answer)}"
-    }
-  }
-
-  book = findings.book
-  match condition.subject {
-    :fact(fact) => "{book.facts[fact].name} {findings.status(fact).phrase}"
-    :check(check, _) => match findings.answers.get(check) {
-      none => "it wasn't checked"
-      some(:cant_tell) => "you couldn't tell"
-      some(answer) => "you answered {readings.show(book.checks[check].scale, answer)}"
-    }
-  }
 }

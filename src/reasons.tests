@@ -6,25 +6,11 @@ test "the answers that the reasons cite are enough for the verdict" (seed: u32) 
   book = random_book(edit rng)
   for answers in all_answers() {
     :verdict(winner) = reasoning.next_step(book, answers) else continue
-    cited = cited_checks(verdict_reasons(winner, reasoning.work_out(book, answers)))
+    cited = cited_checks(for_verdict(winner, reasoning.work_out(book, answers)))
     expect cited.all(check => answers.get(check) is some(:reading(_)))
 
     var fewer = copy answers
     fewer.retain((check, _) => cited.has(check))
     expect reasoning.next_step(book, fewer) == :verdict(winner)
-  }
-}
-
-test "with no verdict, every outcome is ruled out or an unknown check is named" (seed: u32) {
-  var rng = random.new(seed)
-  book = random_book(edit rng)
-  for answers in all_answers() {
-    if reasoning.next_step(book, answers) != :no_verdict { continue }
-    text = no_verdict(book, answers)
-    if text.contains("Every outcome is ruled out.") {
-      expect not text.contains("undecided") and not text.contains("couldn't tell")
-    } else {
-      expect text.contains("You couldn't tell: check")
-    }
   }
 }
