@@ -101,9 +101,6 @@ spec fn is_answered_as(name: Str, check: Size, book: Rulebook, answers: Answers)
 }
 
 fn answered_check(name: Str, book: Rulebook, answers: Answers) -> Size {
-  if book.checks.find_where(each => each.name == name) is some(check) and answers.has(check) {
-    return check
-  }
-
+  if book.find_check(name) is some(check) and answers.has(check) { return check }
   fail Refusal { advice: "You haven't answered a check with that name. Type answers to list them." }
 }

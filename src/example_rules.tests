@@ -65,7 +65,7 @@ test "with the example rules, no laptop is shelved until its battery is said not
 ) {
   var rng = random.new(seed)
   book = loader.load(example.utf8_lossy())
-  swollen = book.check_positions()["swollen"]
+  swollen = book.find_check("swollen") else panic("the example checks the battery")
   for _ in 0..100 {
     answers = random_answers(edit rng, book)
     opening = Interview(book, answers).opening()

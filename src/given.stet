@@ -43,14 +43,13 @@ pub fn parse(pairs: [Text], book: Rulebook) -> Answers {
     succeeds
   }
 
-  positions = book.check_positions()
   var answers = Answers()
   for done, pair in pairs {
     invariant answers.size == done
       and every i, entry in answers.entry_list() { says(pairs[i], book, entry.key, entry.value) }
 
     (name, typed) = split(pair) else fail mistake(pair, "expected CHECK=ANSWER")
-    at = positions.get(name) else fail mistake(pair, "no check is called {name}")
+    at = book.find_check(name) else fail mistake(pair, "no check is called {name}")
     if answers.has(at) { fail mistake(pair, "{name} is given twice") }
 
     scale = book.checks[at].scale

@@ -59,7 +59,7 @@ fn build(statements: [Statement], lines: scan.LineIndex) -> Rulebook {
 
   outcomes =
     defined.outcomes.map((name, entry) => Outcome { fact: positions[name], advice: entry.1 })
-  Rulebook { checks, facts, outcomes }
+  Rulebook(checks, facts, outcomes)
 }
 
 fn collect(statements: [Statement]) -> Definitions {

@@ -168,7 +168,7 @@ fn without_line_numbers(take book: Rulebook) -> Rulebook {
     for edit rule in fact.rules { rule.line = 0 }
   }
 
-  Rulebook { ..book, facts }
+  Rulebook(book.checks, facts, book.outcomes)
 }
 
 test "however a line ends, the file means the same or is refused at that line" (seed: u32) {

@@ -75,7 +75,6 @@ pub fn Record.answers(self, book: Rulebook) -> Answers {
     every at, check in book.checks { result.has(at) or @answer_to(check) is none }
   }
 
-  positions = book.check_positions()
   var answers = Answers()
   for name, _ in @words {
     invariant if has_distinct_names(book.checks) {
@@ -84,7 +83,7 @@ pub fn Record.answers(self, book: Rulebook) -> Answers {
       }
     }
 
-    at = positions.get(name) else continue
+    at = book.find_check(name) else continue
     answers[at] = @answer_to(book.checks[at]) else continue
   }
 

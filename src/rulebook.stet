@@ -45,10 +45,32 @@ pub data Outcome { fact: Size, advice: Text }
 
 // The checks go from quickest to slowest, a fact comes after the facts that its rules use, and the
 // outcomes are in order of precedence.
-pub data Rulebook { checks: List<Check>, facts: List<Fact>, outcomes: List<Outcome> }
+pub type Rulebook {
+  pub readonly checks: List<Check>,
+  pub readonly facts: List<Fact>,
+  pub readonly outcomes: List<Outcome>,
+  check_positions: Map<Text, Size>,
+}
   where is_quickest_first(checks)
     and is_well_founded(facts, checks.size)
     and outcomes.all(outcome => outcome.fact < facts.size)
+  claim every name, at in @check_positions { at < @checks.size and @checks[at].name == name }
+  claim if has_distinct_names(@checks) {
+    every at, check in @checks { @check_positions.get(check.name) == at }
+  }
+
+pub fn Rulebook.new(
+  take checks: List<Check>,
+  take facts: List<Fact>,
+  take outcomes: List<Outcome>,
+) -> Rulebook {
+  claim identical(result.checks, checks) and identical(result.facts, facts)
+
+  var check_positions = Map<Text, Size>()
+  for at, check in checks { check_positions[check.name] = at }
+
+  Rulebook { checks, facts, outcomes, check_positions }
+}
 
 // The loader refuses a file that declares a name twice.
 pub spec fn has_distinct_names(checks: [Check]) -> Bool {
@@ -70,17 +92,14 @@ pub spec fn has_distinct_lines(facts: [Fact]) -> Bool {
 
 pub fn Rulebook.outcome_name(self, outcome: Size) -> Str { @facts[@outcomes[outcome].fact].name }
 
-// Returns each check's position by its name.
-pub fn Rulebook.check_positions(self) -> Map<Text, Size> {
-  claim every name, at in result { at < @checks.size and @checks[at].name == name }
+// Returns the position of the check that has this name.
+pub fn Rulebook.find_check(self, name: Str) -> Size? {
+  claim if result is some(at) { at < @checks.size and @checks[at].name == name }
   claim if has_distinct_names(@checks) {
-    every at, check in @checks { result.get(check.name) == at }
+    every at, check in @checks { check.name != name or result == at }
   }
 
-  var positions = Map<Text, Size>()
-  for at, check in @checks { positions[check.name] = at }
-
-  positions
+  @check_positions.get(name)
 }
 
 fn is_quickest_first(checks: [Check]) -> Bool {

@@ -40,7 +40,7 @@ pub fn random_book(edit rng: random.Rng) -> Rulebook {
 
   outcomes =
     List.filled_by(outcome_count, i => Outcome { fact: inner_count + i, advice: "Do {i}." })
-  Rulebook { checks, facts, outcomes }
+  Rulebook(checks, facts, outcomes)
 }
 
 fn random_condition(edit rng: random.Rng, checks: [Check], facts: [Fact]) -> Condition {
