@@ -3,6 +3,7 @@ import file_changes { Snapshot }
 import io
 import ./interview { Interview }
 import ./records { Record }
+import ./tracked_file { MaybeSaved, TrackedFile }
 
 pub fn is_tag(text: Str) -> Bool {
   1 <= text.size <= 40 and text.bytes.all(c => c is 'a'..='z' | 'A'..='Z' | '0'..='9' | '-' | '_')
@@ -10,8 +11,6 @@ pub fn is_tag(text: Str) -> Bool {
 
 // Why a laptop can't be read, opened or saved.
 pub data Problem { message: Text }
-
-fn record_path(folder: Path, tag: Str) -> Path { "{folder}/{tag}.answers" }
 
 // Returns the tags of the laptops that have a file.
 pub fn tags(folder: Path) -> List<Text> {
@@ -21,28 +20,30 @@ pub fn tags(folder: Path) -> List<Text> {
   })
 }
 
+// Returns the laptop's file, and the record that it holds, which is none if there's no such file.
+fn fetch(folder: Path, tag: Str) -> (TrackedFile, Record?) {
+  file = tracked_file.read("{folder}/{tag}.answers")
+  bytes = file.seen.bytes else return (file, none)
+  record = records.parse(bytes) catch records.BadLine(bad) {
+    fail Problem { message: "{file.path.display()}:{bad.number}: {bad.message}" }
+  }
+
+  (file, record)
+}
+
 // Returns none if the laptop has no record. This needs no lock, since a save replaces the whole
 // file at once.
 pub fn read(folder: Path, tag: Str) -> Record? {
-  path = record_path(folder, tag)
-  parse(path, try file_changes.snapshot(path).bytes)
-}
-
-fn parse(path: Path, file: [u8]) -> Record {
-  records.parse(file) catch records.BadLine(bad) {
-    fail Problem { message: "{path.display()}:{bad.number}: {bad.message}" }
-  }
+  (_, record) = fetch(folder, tag)
+  record
 }
 
 // A laptop that this run has open. No other run can open it until this is dropped, or the run ends.
-// The lock doesn't keep an editor or a restore out, so `seen` has the record's file as this run
-// last read or saved it.
 pub type Laptop {
   lock: io.File,
-  tag: Text,
-  path: Path,
-  seen: Snapshot,
-  pub readonly record: Record,
+  pub readonly tag: Text,
+  pub readonly record: Record,  // The answers, which each save writes out.
+  file: TrackedFile,            // Where they go. Its bytes serve only to notice another's change.
 }
 
 // A laptop that has no record begins with `given`. Any other keeps what it has, even if that's
@@ -53,7 +54,9 @@ pub fn open(folder: Path, tag: Str, take given: Record) -> Laptop {
 
   // Opening a laptop never overwrites its record, and never saves without the lock.
   claim before Laptop.save(laptop) {
-    laptop.seen.bytes is none and last file_changes.snapshot returned found and found.bytes is none
+    laptop.file.seen.bytes is none
+      and last file_changes.snapshot returned found
+      and found.bytes is none
   }
 
   io.make_folders(folder)
@@ -66,13 +69,10 @@ pub fn open(folder: Path, tag: Str, take given: Record) -> Laptop {
     fail Problem { message: "laptop {tag} is already open in another terminal" }
   }
 
-  path = record_path(folder, tag)
-  seen = file_changes.snapshot(path)
-  if seen.bytes is some(file) {
-    return Laptop { lock, tag, path, seen, record: parse(path, file) }
-  }
+  (file, saved) = fetch(folder, tag)
+  if take saved is some(record) { return Laptop { lock, tag, record, file } }
 
-  var laptop = Laptop { lock, tag, path, seen, record: given }
+  var laptop = Laptop { lock, tag, record: given, file }
   if not laptop.record.words.is_empty() { laptop.save() }
   laptop
 }
@@ -86,59 +86,31 @@ fn Laptop.save(edit self) {
   // A save replaces only what this run last read or saved, and putting that back only what the save
   // wrote.
   spec was = old self
-  claim before Snapshot.replace_if_unchanged(expected, _, file, _) {
-    (expected == was.seen and file == was.record.text().bytes)
-      or (expected.bytes == was.record.text().bytes and was.seen.bytes == file)
+  claim before Snapshot.replace_if_unchanged(expected, _, bytes, _) {
+    (expected == was.file.seen and bytes == was.record.text().bytes)
+      or (expected.bytes == was.record.text().bytes and was.file.seen.bytes == bytes)
   }
 
   claim before Snapshot.remove_if_unchanged(expected, _) {
-    expected.bytes == was.record.text().bytes and was.seen.bytes is none
+    expected.bytes == was.record.text().bytes and was.file.seen.bytes is none
   }
 
-  claim if succeeds { @seen.bytes == was.record.text().bytes }
+  claim if succeeds { @file.seen.bytes == was.record.text().bytes }
 
   // No failure to save is swallowed.
   claim if succeeds {
     Snapshot.replace_if_unchanged returned _ and Snapshot.replace_if_unchanged never failed
   }
 
-  // The save compares them too, but may fail before it does. Another run's identical answer would
-  // then be taken for this one's, and put back.
-  found = file_changes.snapshot(@path) catch e {
-    if e.reason is :changed | :is_folder | :not_folder | :not_file { fail @changed() }
-    fail Problem { message: "that wasn't saved: {e}" }
-  }
-
-  if found != @seen { fail @changed() }
-
-  file = @record.text().into_bytes()
-  saved = Snapshot { bytes: file }
-  @seen.replace_if_unchanged(@path, file) catch e {
-    if e.reason is :changed { fail @changed() }
-    put_back(@path, @seen, saved) catch _ {
-      fail Problem { message: "that may or may not have been saved: {e}" }
+  @file.replace(@record.text().into_bytes()) catch failure {
+    fail Problem {
+      message: match failure {
+        io.Error { reason: :changed, .. } =>
+          "laptop {@tag}'s record changed during this run, so that line wasn't saved: "
+            + "open it again to carry on"
+        io.Error(e) => "that wasn't saved: {e}"
+        MaybeSaved(e) => "that may or may not have been saved: {e.cause}"
+      },
     }
-
-    fail Problem { message: "that wasn't saved: {e}" }
-  }
-
-  @seen = saved
-}
-
-fn Laptop.changed(self) -> Problem {
-  Problem {
-    message: "laptop {@tag}'s record changed during this run, so that line wasn't saved: "
-      + "open it again to carry on",
-  }
-}
-
-// A save can fail at its last sync, when the new file is already in place. This is as careful as
-// any other save, since a quicker one could lose all the earlier answers to a power cut.
-fn put_back(path: Path, before: Snapshot, saved: Snapshot) {
-  if file_changes.snapshot(path) == before { return }
-  if before.bytes is some(file) {
-    saved.replace_if_unchanged(path, file)
-  } else {
-    saved.remove_if_unchanged(path)
   }
 }
