@@ -1,18 +1,19 @@
 import cli
 import file_changes { Snapshot }
 import io
-import printf
 import scan
 import system
 import ./given
 import ./interview { Interview }
 import ./listing
 import ./loader
+import ./options { Options }
 import ./reasoning { Answers }
 import ./records
 import ./review
 import ./rulebook { Rulebook }
 import ./shelf
+import ./terminal
 
 // No file is replaced or removed but by a call that first compares it with what's expected there.
 claim never uses files except [
@@ -28,32 +29,6 @@ const exit_no_verdict: u8 = 1
 const exit_error: u8 = 2
 const exit_stopped: u8 = 3
 
-type TypedTag = Text where shelf.is_tag(it), "has to be 1 to 40 ASCII letters, digits, - or _"
-
-// Decides what to do with a donated laptop, by asking only for the checks that matter.
-data Options {
-  rules: cli.File,     // the repairers' rules
-  check: Bool,         // only look for mistakes in the rules
-  records: cli.File?,  // the folder that keeps each laptop's answers
-  laptop: TypedTag?,   // start or carry on with this laptop
-  list: Bool,          // list the laptops on record, and where each stands
-  given: List<Text>,   // begin with this answer, which a whole batch shares
-}
-  where records is none or not check, "--records doesn't go with --check",
-    records is none or (laptop is not none) != list,
-    "--records needs just one of --laptop and --list",
-    records is not none or laptop is none, "--laptop needs --records",
-    records is not none or not list, "--list needs --records",
-    given.is_empty() or not check, "--given doesn't go with --check",
-    given.is_empty() or not list, "--given doesn't go with --list"
-
-Options is cli.Cli {
-  rules as "RULES",
-  records as "--records FOLDER",
-  laptop as "--laptop TAG",
-  given as "--given CHECK=ANSWER"
-}
-
 fn report(message: Str) -> u8 {
   io.report(exit_error, "triage: {system.unquoted_line(message)}")
 }
@@ -64,45 +39,11 @@ fn summary(book: Rulebook) -> Text {
   "No mistakes found in {outcomes}, {rules} and {book.checks.size.with_noun("check", "checks")}."
 }
 
-// Waits for the next line to end, and returns false if the input does first.
-fn has_whole_line(edit input: io.Reader) -> Bool {
-  var searched = 0
-  while input.fill(searched + 1) > searched {
-    if input.buffered()[searched..].has('\n') { return true }
-    searched = input.buffered().size
-  }
-
-  false
-}
-
-// On a terminal, a line that Enter didn't end may be just half of what was meant.
-fn read_line(edit input: io.Reader) -> List<u8>? {
-  if Terminal.is_terminal(:input) and not has_whole_line(edit input) { return none }
-  input.read_line()
-}
-
-// Returns none at the end of the input.
-fn read_reply(edit input: io.Reader, prompt: Str) -> Text? {
-  io.write_stdout(prompt)
-  bytes = read_line(edit input) else {
-    io.write_stdout("\n")
-    return none
-  }
-
-  // A terminal shows what's typed. Piped answers are echoed, so that the output reads the same.
-  line = bytes.utf8_lossy()
-  if not Terminal.is_terminal(:input) or not Terminal.is_terminal(:output) {
-    io.write_stdout("{printf.replace_control_chars(line)}\n")
-  }
-
-  line
-}
-
 // `keep` is called after each line, and before the reply to it is printed.
 fn triage(take interview: Interview, keep: fn(Interview) fails io.Error | shelf.Problem) -> u8 {
   var input = io.stdin()
   io.write_stdout(interview.opening())
-  while read_reply(edit input, interview.prompt()) is some(line) {
+  while terminal.ask(edit input, interview.prompt()) is some(line) {
     reply = interview.reply(line) else break
     keep(interview)
     io.write_stdout(reply)
