@@ -7,6 +7,10 @@ import ./rulebook { Rulebook, has_distinct_names }
 // Why a given answer is refused.
 pub data Mistake { message: Text }
 
+pub Mistake is Shown {
+  fn text(self) -> Text { @message }
+}
+
 // The pair names this check, and typing its second part would give this answer.
 spec fn says(pair: Str, book: Rulebook, at: Size, answer: Answer) -> Bool {
   at < book.checks.size

@@ -1,9 +1,12 @@
 // Says where each laptop on record stands.
+import io
+import ./exit_codes
 import ./impasse
 import ./reasoning { Answers }
 import ./records { Record }
 import ./rulebook { Rulebook }
 import ./sections { section }
+import ./shelf
 
 table Group    | heading: Str {
   for_repairer | "For a repairer"
@@ -12,9 +15,30 @@ table Group    | heading: Str {
   unreadable   | "Unreadable"
 }
 
-pub type Entry { tag: Text, group: Group, detail: Text? }
+type Entry { tag: Text, group: Group, detail: Text? }
 
-pub fn judge(tag: Str, record: Record, book: Rulebook) -> Entry {
+// Returns the exit code. A record that can't be read is reported, and the rest are still listed.
+pub fn print(book: Rulebook, folder: Path) -> u8 {
+  claim never uses files except [files.read]
+
+  var entries = List<Entry>(), exit_code = exit_codes.ok
+  for tag in shelf.tags(folder) {
+    saved = shelf.read(folder, tag) catch failure {
+      exit_code = exit_codes.report("{failure}")
+      entries.push(Entry { tag, group: :unreadable, detail: none })
+      continue
+    }
+
+    if saved is some(record) and not record.words.is_empty() {
+      entries.push(judge(tag, record, book))
+    }
+  }
+
+  io.write_stdout(render(entries))
+  exit_code
+}
+
+fn judge(tag: Str, record: Record, book: Rulebook) -> Entry {
   // A laptop is in the group of the step that opening it would begin with.
   claim match reasoning.next_step(book, record.answers(book)) {
     :no_verdict => result.group == :for_repairer
@@ -36,13 +60,11 @@ fn hold_up(book: Rulebook, answers: Answers) -> Text {
   "couldn't tell {stuck.unknowns.join(", ")}"
 }
 
-pub fn unreadable(tag: Str) -> Entry { Entry { tag, group: :unreadable, detail: none } }
-
 fn Entry.line(self) -> Text {
   if @detail is some(detail) { "{@tag}: {detail}" } else { @tag }
 }
 
-pub fn render(entries: [Entry]) -> Text {
+fn render(entries: [Entry]) -> Text {
   if entries.is_empty() { return "No laptops on record.\n" }
   var text = ""
   for group in Group.all {

@@ -2,7 +2,7 @@ import cli
 import file_changes { Snapshot }
 import io
 import scan
-import system
+import ./exit_codes
 import ./given
 import ./interview { Interview }
 import ./listing
@@ -25,14 +25,6 @@ claim never uses files except [
   Snapshot.remove_if_unchanged,
 ]
 
-const exit_no_verdict: u8 = 1
-const exit_error: u8 = 2
-const exit_stopped: u8 = 3
-
-fn report(message: Str) -> u8 {
-  io.report(exit_error, "triage: {system.unquoted_line(message)}")
-}
-
 fn summary(book: Rulebook) -> Text {
   outcomes = book.outcomes.size.with_noun("outcome", "outcomes")
   rules = book.facts.sum(fact => fact.rules.size).with_noun("rule", "rules")
@@ -50,11 +42,11 @@ fn triage(take interview: Interview, keep: fn(Interview) fails io.Error | shelf.
   }
 
   match interview.step() {
-    :verdict(_) => 0
-    :no_verdict => exit_no_verdict
+    :verdict(_) => exit_codes.ok
+    :no_verdict => exit_codes.no_verdict
     :ask(_) => {
       io.write_stdout("Stopped before a verdict.\n")
-      exit_stopped
+      exit_codes.stopped
     }
   }
 }
@@ -81,30 +73,6 @@ fn triage_on_record(take book: Rulebook, folder: Path, tag: Str, given_answers: 
   triage(Interview(book, answers), interview => laptop.keep(interview))
 }
 
-fn list(book: Rulebook, folder: Path) -> u8 {
-  claim never uses files except [files.read]
-
-  var entries = List<listing.Entry>(), exit_code: u8 = 0
-  for tag in shelf.tags(folder) {
-    saved = shelf.read(folder, tag) catch failure {
-      exit_code = report(match failure {
-        shelf.Problem(e) => e.message
-        io.Error(e) => "{e}"
-      })
-
-      entries.push(listing.unreadable(tag))
-      continue
-    }
-
-    if saved is some(record) and not record.words.is_empty() {
-      entries.push(listing.judge(tag, record, book))
-    }
-  }
-
-  io.write_stdout(listing.render(entries))
-  exit_code
-}
-
 fn run(options: Options) -> u8 {
   // Until every given answer is accepted, nothing is made or saved.
   claim before triage_on_record(_, _, _, _) { given.parse returned _ }
@@ -113,12 +81,12 @@ fn run(options: Options) -> u8 {
   book = loader.load(io.read_text(options.rules.path()))
   if options.check {
     io.write_stdout("{summary(book)}\n")
-    return 0
+    return exit_codes.ok
   }
 
   given_answers = given.parse(options.given, book)
   folder = options.records?.path() else return triage_off_record(book, given_answers)
-  tag = options.laptop else return list(book, folder)
+  tag = options.laptop else return listing.print(book, folder)
   triage_on_record(book, folder, tag.lower_ascii(), given_answers)
 }
 
@@ -127,11 +95,9 @@ fn main() -> u8 {
   run(options) catch failure {
     message = match failure {
       scan.ParseError(e) => "{options.rules.text()}:{e.line}:{e.column}: {e.message}"
-      given.Mistake(e) => e.message
-      shelf.Problem(e) => e.message
-      io.Error(e) => "{e}"
+      given.Mistake(_) | shelf.Problem(_) | io.Error(_) => "{failure}"
     }
 
-    report(message)
+    exit_codes.report(message)
   }
 }

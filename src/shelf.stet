@@ -12,6 +12,10 @@ pub fn is_tag(text: Str) -> Bool {
 // Why a laptop can't be read, opened or saved.
 pub data Problem { message: Text }
 
+pub Problem is Shown {
+  fn text(self) -> Text { @message }
+}
+
 // Returns the tags of the laptops that have a file.
 pub fn tags(folder: Path) -> List<Text> {
   io.list_names(folder).filter_map(name => {
