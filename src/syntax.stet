@@ -82,44 +82,6 @@ fn last_line(text: Str) -> Str {
 
 fn is_at_line_start(input: Scanner) -> Bool { last_line(input.text_since(0)).is_blank() }
 
-// Whether the scanner is at the start of a line, and the one above is blank or only a comment.
-fn is_below_gap(input: Scanner) -> Bool {
-  above = input.text_since(0).trim_end_chars(indent_bytes).strip_suffix("\n") else return false
-  line = last_line(above).trim()
-  line.is_empty() or line.starts_with("#")
-}
-
-// Without this, commenting out a statement's first line would join the rest of it to the one above.
-fn refuse_cut_off_line(input: Scanner) {
-  var ahead = copy input
-  _ = ahead.skip_to_token()
-  if not is_below_gap(ahead) { return }
-  at = ahead.offset()
-  (token, statement) = match ahead.eat_word(word_bytes) {
-    "and" => ("and", "rule")
-    "because" => ("because", "rule")
-    "" if ahead.eat(",") => (",", "check")
-    else => return
-  }
-
-  fail input.error_at(
-    at,
-    "a blank line or a comment cuts this `{token}` off from its {statement}: "
-      + "join it to the {statement}, or put # before it too",
-  )
-}
-
-fn eat_continuation(edit input: Scanner, keyword: Str) -> Bool {
-  refuse_cut_off_line(input)
-  input.eat_keyword(keyword, word_bytes)
-}
-
-fn eat_comma(edit input: Scanner) -> Bool {
-  if input.skip_to_token() != ',' { return false }
-  refuse_cut_off_line(input)
-  input.eat(",")
-}
-
 fn parse_statement(edit input: Scanner) -> Statement {
   if input.eat_keyword("outcome", word_bytes) {
     name = parse_name(edit input)
@@ -144,7 +106,7 @@ fn parse_statement(edit input: Scanner) -> Statement {
   }
 
   var phrases: List<Phrase> = [parse_phrase(edit input)]
-  while eat_continuation(edit input, "and") { phrases.push(parse_phrase(edit input)) }
+  while eat_continuation(edit input, :condition) { phrases.push(parse_phrase(edit input)) }
 
   at = input.offset()
   if input.eat_keyword("or", word_bytes) {
@@ -221,7 +183,7 @@ fn parse_choices(edit input: Scanner) -> List<Text> {
     }
 
     choices.add(word.text)
-    if eat_comma(edit input) { continue }
+    if eat_continuation(edit input, :choice) { continue }
     if choices.size < 2 {
       fail input.error_at(word.at, "list two choices or more, with commas")
     }
@@ -231,11 +193,7 @@ fn parse_choices(edit input: Scanner) -> List<Text> {
 }
 
 fn parse_note(edit input: Scanner) -> Text? {
-  if eat_continuation(edit input, "because") {
-    parse_quoted(edit input, "the reason")
-  } else {
-    none
-  }
+  if eat_continuation(edit input, :note) { parse_quoted(edit input, "the reason") } else { none }
 }
 
 pub fn is_spelled_as_name(word: Str) -> Bool {
@@ -261,8 +219,12 @@ fn parse_number(edit input: Scanner) -> Int {
 }
 
 fn parse_word(edit input: Scanner, wanted: Str) -> Word {
-  refuse_cut_off_line(input)
   _ = input.skip_to_token()
+
+  // A cut-off line gets here if the statement above has no use for it, or is unfinished. Its first
+  // token would then be mistaken for a bad name or value.
+  refuse_cut_off_line(input)
+
   at = input.offset()
   text = input.eat_word(word_bytes)
   if text.is_empty() { fail input.error("expected {wanted}") }
@@ -302,4 +264,46 @@ fn parse_quoted(edit input: Scanner, wanted: Str) -> Text {
   }
 
   text
+}
+
+// --- Lines that continue a statement
+
+// What can be added to a statement that's already whole, and the token that it begins with.
+table Continuation | token: Str | statement: Str {
+  condition        | "and"      | "rule"
+  note             | "because"  | "rule"
+  choice           | ","        | "check"
+}
+
+// Whether the scanner is at its token. A keyword has to be a whole word, so `android` isn't one.
+fn Continuation.is_next(self, input: Scanner) -> Bool {
+  after = input.rest.strip_prefix(@token) else return false
+  self == :choice or after.bytes.first() is not some(byte) or not word_bytes.has(byte)
+}
+
+// This refuses only the continuation that's wanted. Any other ends the statement, which may have an
+// earlier mistake to report, such as having just one choice.
+fn eat_continuation(edit input: Scanner, wanted: Continuation) -> Bool {
+  _ = input.skip_to_token()
+  if not wanted.is_next(input) { return false }
+  refuse_cut_off_line(input)
+  input.eat(wanted.token)
+}
+
+// A continuation is cut off if there's a gap just above it. Were that allowed, commenting out a
+// statement's first line would join the rest to the one above. The scanner has to be at a token.
+fn refuse_cut_off_line(input: Scanner) {
+  next = Continuation.all.first_where(each => each.is_next(input)) else return
+  if not is_below_gap(input) { return }
+  fail input.error(
+    "a blank line or a comment cuts this `{next.token}` off from its {next.statement}: "
+      + "join it to the {next.statement}, or put # before it too"
+  )
+}
+
+// Whether the scanner is at the start of a line, and the one above is blank or only a comment.
+fn is_below_gap(input: Scanner) -> Bool {
+  above = input.text_since(0).trim_end_chars(indent_bytes).strip_suffix("\n") else return false
+  line = last_line(above).trim()
+  line.is_empty() or line.starts_with("#")
 }
