@@ -1,23 +1,56 @@
 # triage
 
-Helps a volunteer decide whether to reuse, repair or strip a donated laptop. Repairers write rules
-and say how long each bench check takes. `triage` works backward from the outcomes, asks for the
-quickest check that an undecided rule needs, and ends with a verdict and its reasons.
+Donated laptops reach a charity faster than its repairers can look at them. `triage` lets a
+volunteer decide whether to reuse, repair or strip each one. The repairers write rules, and say how
+long each bench check takes. The program asks for the quickest check that still matters, and ends
+with a verdict and its reasons.
 
-    stet release -o out/triage                  # builds it
-    out/triage examples/laptops.rules           # triages one laptop
-    out/triage examples/laptops.rules --check   # only looks for mistakes in the rules
+## Triaging a laptop
 
-    out/triage examples/laptops.rules --records bench --laptop a17   # keeps a17's answers
-    out/triage examples/laptops.rules --records bench --list         # shows who is waiting
-    out/triage examples/laptops.rules --given year=2021              # begins with an answer
+Build the program with `stet release -o out/triage`, and give it a rules file. This page's commands
+use the example rules, and run as shown from the project's top. You type what follows each `]>`.
 
-It exits with 0 for a verdict, 1 if the laptop has to go to a repairer, 2 for an error such as a
-mistake in the rules, and 3 if the volunteer left early. Without `--records`, it saves nothing.
+```console
+$ out/triage examples/laptops.rules
+Type ? if you can't tell, why to see why a check matters, or help for more.
 
-## At the bench
+Is the battery swollen, so that the case or the touchpad bulges? (about 5s)
+swollen [yes/no/?]> no
 
-Type the answer, or one of these. `change` and `undo` still work after the verdict.
+What state are the case and the hinges in? (about 10s)
+casing [sound/loose/broken/?]> sound
+
+Are there stains or corrosion around the keys or the ports? (about 15s)
+liquid [yes/no/?]> yes
+
+What year of manufacture is on the label? (about 20s)
+year [1990 to 2100, or ?]> 2021
+
+Does it turn on with a bench charger? Don't try if it may be swollen. (about 30s)
+powers_on [yes/no/?]> why
+The verdict could still be strip.
+  Line 48 could show strip: strip if dead_board
+    A main board costs more than the laptop is worth.
+  Line 27 could show dead_board: dead_board if not powers_on and liquid
+That needs powers_on, and no check that still matters is quicker.
+powers_on [yes/no/?]> no
+
+Verdict: strip
+Remove the drive for wiping, and put the rest on the parts shelf.
+
+Reasons:
+  strip holds. A main board costs more than the laptop is worth.
+    Line 48 needs dead_board, and dead_board holds.
+  dead_board holds.
+    Line 27 needs not powers_on, and you answered no.
+    Line 27 needs liquid, and you answered yes.
+  isolate is ruled out.
+    Line 43 needs swollen, but you answered no.
+
+[done]> done
+```
+
+At a prompt, you can type the answer or one of these. `change` and `undo` also work after a verdict.
 
 | Type | To |
 |-|-|
@@ -28,95 +61,101 @@ Type the answer, or one of these. `change` and `undo` still work after the verdi
 | `undo`, `undo CHECK` | take back your latest answer, or any other |
 | `help`, `done` | list these, or leave |
 
-On a terminal, a line counts only once you press Enter. If you leave by Ctrl-D partway through an
-answer or a command, it counts for nothing. Piped input's last line counts without a line break.
+On a terminal, a line counts only once you press Enter, so one that you leave unfinished by Ctrl-D
+counts for nothing. Piped input's last line counts without a line break.
 
-With the rules under "Writing rules":
+The program exits with 0 for a verdict, 1 if the laptop has to go to a repairer, 2 for an error such
+as a mistake in the rules, and 3 if you left early. It saves nothing unless you give it `--records`.
 
-```text
-Is it stained or corroded? (about 5s)
-wet [yes/no/?]> yes
+### How it ends
 
-Does it turn on? (about 30s)
-powers_on [yes/no/?]> why
-The verdict could still be strip.
-  Line 11 could show strip: strip if dead_board
-    A board costs too much.
-  Line 10 could show dead_board: dead_board if wet and not powers_on
-That needs powers_on, and no check that still matters is quicker.
-powers_on [yes/no/?]> no
+A verdict is *within reach* if the rules would give it were each unanswered check to go the way that
+each condition needs. The questions stop when there's a verdict, or when none is within reach, even
+if some rules are still undecided. With no verdict, the laptop goes to a repairer, and "Still
+possible" names each outcome that isn't ruled out and has none above it that holds.
 
-Verdict: strip
-Put it on the parts shelf.
+Just before its reasons, either ending may list some of the rules' notes, in the order of the file.
+A list with no lines is left out.
 
-Reasons:
-  strip holds. A board costs too much.
-    Line 11 needs dead_board, and dead_board holds.
-  dead_board holds.
-    Line 10 needs wet, and you answered yes.
-    Line 10 needs not powers_on, and you answered no.
-```
-
-Whether or not there's a verdict, an ending has up to two lists of `because` notes just before its
-reasons. "Also found" has each rule that holds, for a fact or any outcome, unless the reasons
-already give it or it's an `otherwise`. "Not ruled out" has each rule that a "can't tell" leaves
-undecided. A rule that only waits on checks that weren't asked for isn't listed.
-
-```text
-Also found:
-  Line 6 holds. Fire risk.
-
-Not ruled out:
-  Line 11, since you couldn't tell wet. A board costs too much.
-```
+- **"Also found"** has the note of each rule that holds, unless the reasons already give that rule
+  or it's an `otherwise`.
+- **"Not ruled out"** has the note of each undecided rule that hangs on a "can't tell", even if its
+  fact holds by another rule. A rule hangs on a check if it names it, or names an undecided fact
+  that has an undecided rule which hangs on it. The line names each such "can't tell", quickest
+  first and then as they're written.
 
 ## Handing a laptop over
 
 `--records FOLDER --laptop TAG` keeps a laptop's answers, so that anyone can carry on with it. A tag
-is 1 to 40 ASCII letters, digits, `-` or `_`, and is put into lower case. Here a volunteer gets
-stuck, and a repairer finds the laptop in the list and finishes it:
+is 1 to 40 ASCII letters, digits, `-` or `_`, and is put into lower case. Here a volunteer answers
+one question and leaves.
 
-```text
-$ triage workshop.rules --records bench --laptop A17
+```console
+$ out/triage examples/laptops.rules --records bench --laptop a17
 Laptop a17
 You haven't answered anything yet.
-…
-wet [yes/no/?]> ?
-…
-powers_on [yes/no/?]> no
 
-No verdict: ask a repairer.
-…
-[done]> done
+Type ? if you can't tell, why to see why a check matters, or help for more.
 
-$ triage workshop.rules --records bench --list
-For a repairer:
-  a17: couldn't tell wet
+Is the battery swollen, so that the case or the touchpad bulges? (about 5s)
+swollen [yes/no/?]> no
 
-$ triage workshop.rules --records bench --laptop a17
+What state are the case and the hinges in? (about 10s)
+casing [sound/loose/broken/?]> done
+Stopped before a verdict.
+```
+
+The list shows where each laptop stands.
+
+```console
+$ out/triage examples/laptops.rules --records bench --list
+Not finished:
+  a17: next is casing
+```
+
+Someone else carries on with it, and isn't so sure about the battery.
+
+```console
+$ out/triage examples/laptops.rules --records bench --laptop a17
 Laptop a17
 Your answers:
-  wet        can't tell  Is it stained or corroded?
-  powers_on  no          Does it turn on?
-…
-[done]> change wet no
-Changed wet from can't tell to no. Kept your 1 other answer.
+  swollen  no  Is the battery swollen, so that the case or the touchpad bulges?
+What follows:
+  isolate is ruled out
 
-Verdict: repair
+Type ? if you can't tell, why to see why a check matters, or help for more.
+
+What state are the case and the hinges in? (about 10s)
+casing [sound/loose/broken/?]> change swollen ?
+Changed swollen from no to can't tell.
+Withdrawn:
+  isolate is ruled out
+
+No verdict: ask a repairer.
+Still possible: isolate, strip, repair, reuse
+You couldn't tell: swollen
+
+Not ruled out:
+  Line 43, since you couldn't tell swollen. It's a fire risk. Don't plug it in, and tell a repairer now.
+
+Reasons:
+  isolate is undecided.
+    Line 43 needs swollen, but you couldn't tell.
+
+[done]> done
 ```
 
 - **The record** is `FOLDER/TAG.answers`. It has an answer on each line, oldest first, such as
-  `wet ?`, and `change` and `undo` treat those like any others. A record with a line that isn't a
-  name and one word, or with a check named twice, is refused with its line and left untouched.
-- **Saving** comes before each reply. If it fails, the run stops with an error and the record is as
-  it was. If the disk fails too badly even to put it back, the error says that the last line typed
-  may or may not have been saved.
+  `swollen ?`, and `change` and `undo` treat those like any others. A record with a line that isn't
+  a name and one word, or with a check named twice, is refused with its line and left untouched.
+- **Each answer is saved** before its reply. If that fails, the run stops with an error and the
+  record is as it was. If the disk fails too badly even to put it back, the error says that the last
+  line may or may not have been saved.
 - **One run at a time** can have a laptop open, and a second is refused. The hidden `.TAG.lock`
   files stay in the folder, and never need clearing, even after a crash.
 - **If the record changes, appears or goes** while its laptop is open, as a restore or an editor can
   make it, the next line that would save gets no reply. The run stops with exit 2 and leaves the
-  record untouched, and opening the laptop again carries on from the record as it is. An identical
-  copy is no change. The limit is that a change during a save can still be lost.
+  record untouched, and opening the laptop again carries on from it. An identical copy is no change.
 - **If the rules have changed,** an answer whose check is gone or no longer allows it is shown under
   "Set aside". It counts for nothing, `change` and `undo` don't see it, and its check may be asked
   for. It stays in the record until a new answer to that check replaces it, and counts again under
@@ -125,38 +164,42 @@ Verdict: repair
   "For a repairer", "Not finished", "Decided" and "Unreadable", and skips empty records and other
   files. It exits with 0, or with 2 if a record can't be read or the folder is missing.
 
-## A batch
+## Starting a batch
 
 When the paperwork for a batch already answers some checks, write one command for the bench, with a
-`--given CHECK=ANSWER` for each. Volunteers change only the tag. This laptop's paperwork is wrong:
+`--given CHECK=ANSWER` for each. Volunteers change only the tag. This laptop's paperwork is wrong.
 
-```text
-$ triage examples/laptops.rules --records bench --laptop c7 --given year=2021 --given memory_gb=16
+```console
+$ out/triage examples/laptops.rules --records bench --laptop c7 --given year=2021
 Laptop c7
 Your answers:
-  year       2021  What year of manufacture is on the label?
-  memory_gb  16    How many GB of memory does the setup screen show?
-…
-swollen [yes/no/?]> change memory_gb 4
-Changed memory_gb from 16 to 4. Kept your 1 other answer.
+  year  2021  What year of manufacture is on the label?
+What follows:
+  ageing is ruled out
+
+Type ? if you can't tell, why to see why a check matters, or help for more.
+
+Is the battery swollen, so that the case or the touchpad bulges? (about 5s)
+swollen [yes/no/?]> change year 2012
+Changed year from 2021 to 2012.
+Withdrawn:
+  ageing is ruled out
+swollen [yes/no/?]> done
+Stopped before a verdict.
 ```
 
 - **Given answers are ordinary answers,** in the order written, so a bare `undo` takes back the
-  last. Any check can be given anything that could be typed for it, in either case of letters,
-  except a "can't tell".
-- **With `--laptop`,** they're saved before anything is printed. Without `--records`, the run begins
-  by listing them, and saves nothing.
-- **A laptop that already has a record** carries on from it and is given nothing, so the same
-  command never undoes a `change` or an `undo`. A line on standard error names any given answers
-  that the record doesn't have. If the command itself was wrong, use `change` on each laptop that it
-  began.
-- **If they're enough for an ending, nothing is asked.** With the example rules, `--given year=2010`
-  isn't enough, since the battery has an outcome of its own above `strip`.
-- **A mistake is refused** with exit 2 before the folder is made: no `=`, an unknown check, an
-  answer that the check doesn't allow, a "can't tell", or a check that's given twice. `--given`
-  doesn't go with `--check` or `--list`.
+  last. A check can be given anything that could be typed for it, except a "can't tell". If they're
+  enough for an ending, nothing is asked.
+- **The run begins by listing them.** With `--laptop`, they're first saved, all or none.
+- **A mistake is refused** with exit 2 before the folder is made. The mistakes are a missing `=`, an
+  unknown check, an answer that the check doesn't allow, a "can't tell", and a check that's given
+  twice. `--given` doesn't go with `--check` or `--list`.
 
 ## Writing rules
+
+Start from examples/laptops.rules, and add `--check` to the command to look for mistakes without
+triaging a laptop. This smaller file shows each kind of statement.
 
 ```text
 outcome strip "Put it on the parts shelf."
@@ -180,14 +223,16 @@ otherwise reuse
 - **`outcome`** names a verdict, and says what to do. Their order matters: an outcome is the verdict
   when one of its rules holds and all the outcomes above it are ruled out.
 - **`check`** gives a name, a time and a question. The answer is yes or no, `one of` some choices,
-  or a whole number `from` one `to` another. Only the times decide what's asked first, so count
-  getting ready: a check that needs the laptop on should take longer than turning it on.
+  or a whole number `from` one `to` another. The times decide what's asked first, and a tie goes to
+  the check that's written first. So count getting ready: a check that needs the laptop on should
+  take longer than turning it on.
 - **A rule** concludes an outcome, or a fact of your own such as `dead_board`, when all of its
   conditions are met. For "or", write a second rule. A fact is ruled out when all of its rules have
   failed, and only then is `not dead_board` met. `because` adds a note for the volunteer.
 - **A condition** is `wet`, `not wet`, `screen is cracked`, `screen is not good`, or a number
   compared by `<`, `<=`, `=`, `>=` or `>`.
-- **`otherwise`** gives the last outcome to a laptop for which all the others are ruled out.
+- **`otherwise`** gives the last outcome to a laptop for which all the others are ruled out. Without
+  one, a laptop that no rule fits has no verdict.
 
 **Put any safety rule under a first outcome of its own,** as examples/laptops.rules does with
 `isolate if swollen`. Then no other verdict comes until that rule has failed, and a "can't tell"
@@ -195,157 +240,93 @@ that leaves it undecided sends the laptop to a repairer. If it shares an outcome
 another rule can give a verdict without its check being asked for, and the list calls that laptop
 decided.
 
-Names are made of lower-case letters, digits and `_`. In quotes, write `\"` for a quote. Before
-anything is asked, a file is refused, with the line and column, for:
+Names are made of lower-case letters, digits and `_`. In quotes, write `\"` for a quote. A file that
+has a mistake is refused before anything is asked, with the line and column. These are mistakes too:
 
-- an unknown name, a fact that no rule uses, or rules that go in a circle
-- a comparison that no answer could change
-- a line that begins with `and`, `because` or a comma just below a blank line or a line that's only
-  a comment. So to comment a rule or a check out, put `#` on each of its lines.
-- a rule that can never hold, as no one answer meets all of its conditions on a check, or it needs
-  both a fact and `not` that fact. Conflicts that run through other rules aren't looked for, so
-  `strip if dead_board and powers_on` is accepted, though it can never hold.
+- A name is unknown, no rule uses a fact, or rules go in a circle.
+- No answer could change a comparison.
+- A line begins with `and`, `because` or a comma just below a blank line or a line that's only a
+  comment. Anywhere else, a statement may go on past such lines. So to comment a rule or a check
+  out, put `#` on each of its lines.
+- A rule can never hold, as no one answer meets all of its conditions on a check, or it needs both a
+  fact and `not` that fact. It's refused at the first condition that leaves no answer.
 
-Records are matched to checks by name alone, so **rename a check whose meaning changes.** If `wet`
-came to ask "Is it wet right now?", every old answer to `wet` would count as an answer to that.
+## Limits
 
-Conditions are judged one at a time, even two on the same check. With `strip if old and wet` and
-`strip if old and not wet`, an old laptop is stripped either way. Yet `wet` is asked for, and a
-"can't tell" sends the laptop to a repairer. The remedy is to drop a condition that makes no
-difference to the outcome, here by writing `strip if old`. That goes for a fact's rules too: in
-examples/laptops.rules a blank screen is a `bad_screen` whatever `monitor` shows, since a laptop
-with no picture on the monitor is stripped anyway.
+- **`--given` never adds to a laptop that has a record,** even an empty one, so that the batch's
+  command can't undo a `change` or an `undo`. The run carries on as usual, and a line on standard
+  error names the given answers that the record doesn't have. If the command itself was wrong, use
+  `change` on each laptop that it began.
+- **A record that's cut short in its last line still counts.** If a broken copy leaves `memory_gb 1`
+  of `memory_gb 16`, there's no warning. The program's own saves never leave part of a line.
+- **A change to a record during a save can be lost,** if something other than `triage` makes it.
+- **Records are matched to checks by name alone,** so rename a check whose meaning changes. If `wet`
+  came to ask "Is it wet right now?", every old answer to `wet` would count as an answer to that.
+- **Conditions are judged one at a time,** even two on the same check. With `strip if old and wet`
+  and `strip if old and not wet`, an old laptop is stripped either way. Yet `wet` is asked for, and
+  a "can't tell" sends the laptop to a repairer, so write `strip if old` instead. In the same way,
+  `why` and "Still possible" may name an outcome that can't really be right, and a rule isn't
+  refused for a conflict that runs through other rules.
+- **Accounts that share a folder need permission to write each other's files,** including the lock
+  files. This hasn't been tried.
+- **The last of a repeated `--laptop` or `--records` wins,** with no warning.
 
-## What's proved, and what's tested
+## What's proved
 
-The proofs hold for any loaded rules and any answers. They start from the rules as they were loaded,
-and stop before a result is put into words. Those about records and given answers assume that no two
-checks have the same name. That the loader refuses such a file is only tested. src/meaning.stet
-defines the proofs' terms.
+The proofs hold for any rules and any answers, in the terms that src/meaning.stet defines. They
+start from the rules as they were loaded, and stop before a result is printed. Those about records
+and given answers assume that no two checks have the same name, and the one about notes assumes that
+no two rules begin on the same line.
 
-Conditions are judged one at a time. A verdict is *within reach* if it would be shown were each
-unanswered check to go the way that each condition needs, even if two of them need opposite answers.
-So it isn't proved, or always true, that a check could change the verdict, that an outcome named by
-`why` or "Still possible" could really be right, or that a repairer is really needed. The section
-above has an example.
+- **Questions.** A check that has an answer, even "can't tell", isn't asked for. A check is asked
+  for only if a chain of undecided rules leads to it from a verdict that's within reach, and no
+  other such check is quicker, or as quick and written first.
+- **Verdicts.** A verdict is the one that the rules give, whatever the unknown and unasked checks
+  would have shown. It comes as soon as the answers show it, and the program gives up just when none
+  is within reach. Each comparison, such as "at most", is met by just the right numbers.
+- **Answers.** A word is read as "can't tell" just when it's a listed way to say that, and as a
+  finding just when it names one that the check can have. An answer goes to the question that was
+  waiting. Only `change` or `undo` can overwrite or drop one, and then just the one that it names,
+  or the latest for a bare `undo`.
+- **Changes.** Each fact's status follows from the present answers alone. The conclusions picked as
+  withdrawn are just those that follow from one set of answers and not from the other.
+- **Reasons.** Each reason has its fact's true status, and truly says whether the conditions that it
+  cites are met. The answers that a verdict's reasons cite are enough for it. Each rule picked for
+  `why` is undecided and needs the check.
+- **Endings.** The outcomes picked for "Still possible", and the rules picked for "Also found" and
+  "Not ruled out", are just those that "How it ends" describes. The laptop's right outcome, if it
+  has one, is always still possible. The note of a rule whose conditions are met is picked, or is a
+  reason's. A rule with a note is picked if changing the "can't tell" answers could settle it.
+- **Impossible rules.** A rule is refused as impossible just when its own conditions can't all be
+  met, and the condition that's picked is the first that leaves no answer.
+- **Records.** Bringing a record up to date changes the lines of just the checks whose answers
+  differ, and the word that's saved for an answer reads back as that answer. Opening a laptop takes
+  a lock before it reads the record, and saves only if it found none. A file is replaced or removed
+  only by library calls that first compare it with the bytes that they're given, and a save gives
+  them its own copy of the file. A save fails if writing the file does.
+- **The list.** It only reads files, and a laptop's group matches the next step for its answers.
+- **Given answers.** Each one that's accepted is the answer that typing its word would give, in the
+  order written, and is never a "can't tell". No file or folder is made or changed until all of them
+  have been accepted.
 
-**A rule that can never hold**
+That the checks are in order of time, and that the rules have no circle, is checked on every load.
 
-- A rule is refused as impossible just when some check allows no answer that meets all of the rule's
-  conditions on it, or it needs a fact both ways. The condition that's picked is the first that
-  can't be met along with those before it. Reading the conditions from the text, and the line and
-  column that are reported, are only tested.
+## What's only tested
 
-**The next step**
+Everything else is only tested, including that the program doesn't panic. These are the main parts.
 
-- A check that has an answer, even "can't tell", isn't asked for.
-- A check is asked for only if a chain of undecided rules leads to it from a verdict that's within
-  reach, and no other such check is quicker. Of two that take as long, it's the one that's written
-  first.
-- A verdict is the one that the rules give, whatever the unknown and unasked checks would have
-  shown.
-- There's a verdict as soon as the answers show one. It gives up just when none is within reach.
-- Each comparison, such as "at most", is met by just the right numbers. Reading `<`, `<=`, `=`, `>=`
-  or `>` as the right comparison is only tested.
-
-**Answering, changing and taking back**
-
-- An answer is read as "can't tell" just when it's one of the listed ways to say that, and as a
-  finding just when it names one that the check can have. The list itself is only tested.
-- An answer goes to the question that was waiting. Only a line that begins with `change` or `undo`
-  can drop or overwrite one, and then just the one that it names, or the latest for a bare `undo`.
-  A refused line, `why`, `answers` and `help` change nothing. Tidying a line's case and spaces, and
-  that a valid line isn't refused, are only tested.
-- Each fact's status follows from the present answers alone, so none outlasts a changed answer.
-- The conclusions picked for "Withdrawn:" are just those that followed from one set of answers and
-  don't from the other. That it's given those before and after the change is only tested.
-
-**The reasons**
-
-- Each reason has its fact's true status, and cites only that fact's own conditions, each truly as
-  met or not. One for a fact that holds has the note and all the conditions of one rule that holds.
-  Otherwise it names a failed condition of each rule that has failed. That it also lists all that's
-  undecided is only tested.
-- The words for a cited check are "it wasn't checked", "you couldn't tell" or "you answered", as
-  the answers have it.
-- The answers that a verdict's reasons cite are enough for it, whatever the other answers were.
-- The outcomes picked for "Still possible" are just those that aren't ruled out and have none above
-  them that holds. The laptop's right outcome, if it has one, is always among them.
-- Each rule picked for `why` is undecided and needs the check, and the verdict that it names is
-  within reach. That the rules join up into a chain is only tested.
-
-**Also found**
-
-- The rules picked for "Also found" are just those that hold and have a note, other than an
-  `otherwise` and those that the reasons give as holding. They're in the order of their lines.
-- So the note of every rule whose conditions are met is picked, or is a reason's note. This assumes
-  that no two rules begin on the same line. That every ending prints each of those notes, once, is
-  only tested.
-
-**Not ruled out**
-
-- The rules picked for "Not ruled out" are just those that are undecided, have a note and hang on a
-  "can't tell", so none has failed. They're in the order of their lines, and each has just the
-  "can't tell" checks that it hangs on, quickest first.
-- If changing the "can't tell" answers could settle an undecided rule that has a note, it's picked.
-  That every ending prints the picked rules, once each, is only tested.
-
-**Records and the list**
-
-- The answers that count are just those that the record has for today's checks. Looking up each
-  check's answer in the record, their order and what's shown under "Set aside" are only tested.
-- Bringing a record up to date changes the lines of just the checks whose answers differ, to the new
-  answer or to no line. Every other line keeps its word, so one that's set aside goes only for a new
-  answer to its check. The order of the lines is only tested.
-- The word that's saved for an answer reads back as that answer. Writing the lines to a file and
-  reading them from it are only tested.
-- Opening a laptop takes a lock before it reads the record. That the lock keeps a second run out,
-  for the whole of the first, is only tested.
-- Nothing replaces or removes a file but the two library calls that first compare it with the bytes
-  that they're given. A save gives them the laptop's copy of its file, and then keeps what it wrote
-  as that copy. Putting a record back gives them what the failed save wrote. That the copy begins as
-  the file that was read, that a difference is noticed and that the run then stops are only tested.
-- A save fails if writing the file does. That the run then stops with an error, and that each answer
-  is saved before its reply, are only tested.
-- The list only reads files. A laptop's group matches the next step for its answers: a question, a
-  verdict or none. That every laptop is listed, the words after its tag and the order are only
-  tested.
-
-So it's tested, and not proved, that a saved answer isn't lost, that carrying on is the same as
-never stopping, and that the list agrees with opening the laptop. src/bench.tests tries a kill, a
-power cut, a failing disk, a second terminal and a record that's written before each file operation.
-src/handovers.tests stops and carries on generated conversations, under changing rules, and replaces
-their records partway through.
-
-**Given answers**
-
-- Each `--given` that's accepted is read as one answer, in the order written. It's the answer that
-  typing its word would give, and never a "can't tell". Only the mistakes listed under "A batch" are
-  refused. Splitting at the `=`, tidying case and spaces, and the errors' words are only tested.
-- No file or folder is made or changed until all of them have been accepted.
-- The record that's made of them spells each as a typed answer is saved, and has no line for another
-  check. Its order is only tested.
-- Opening a laptop saves only if it has just found no record, and the run's opening isn't printed
-  until the laptop is open. That the given answers are then on the disk, all or none, is only
-  tested.
-
-That a given answer counts just as a typed one does is tested as a whole: each generated
-conversation is also held with given answers, and carried on by the same command. src/batches.tests
-tries refusals, a second terminal, crashes and a failing disk.
-
-**Only tested** are also the rest of reading the rules file, such as refusing a line that's cut off
-from its rule or check, the loop that puts each step to the volunteer, dropping an unfinished line,
-the exit code, the list after "You couldn't tell", and the printed text. Besides examples, the tests
-generate rules files with choices, numbers, negations and equal times, and hold a generated
-conversation about each. Its prompts, verdicts, reasons, "Also found", "Not ruled out", `why`,
-`answers` and "Withdrawn:" are compared with a plain model that shares no code with the program
-(src/conversations.tests). Those files have at most six checks, so test/large.sh runs some very
-large ones. That the program never panics isn't proved.
-
-That the example rules strip, repair or reuse no laptop until `swollen` is `no` is tested on
-generated answers.
-
-**Checked on every load** is that the checks are in order of time, and that the rules have no
-circle.
-
-REVIEWS.md has the other known limits, such as a folder that several accounts share.
+- **Reading text is tested.** That covers the rules file and its other mistakes, the two assumptions
+  above, the command line, a record's lines, the list of ways to say "can't tell", and a line that's
+  typed or left unfinished.
+- **The conversation is tested,** with all that's printed and the exit code. That includes printing
+  each picked note once, the checks after "You couldn't tell", that the rules of `why` join up, and
+  that "Withdrawn" compares the answers before and after the change. Generated conversations about
+  generated rules, with and without given answers, are compared with a plain model that shares no
+  code with the program. Those files have at most six checks, so scripts run some very large ones.
+- **Saving is tested** with a kill, a power cut, a failing disk, a second terminal and a record
+  that's changed at each moment of a run. That covers keeping each answer whose reply was seen,
+  stopping when the record has changed, and saving all the given answers or none.
+- **Handovers are tested** on generated conversations: carrying on is the same as never stopping,
+  answers are set aside under changed rules, and the list agrees with opening the laptop.
+- **The example rules are tested** on generated answers, to see that they strip, repair or reuse no
+  laptop until `swollen` is `no`. This page's commands are run too, and compared with what it shows.
